@@ -1,0 +1,22 @@
+# Notes
+
+## Open questions
+SPEC.md is silent on these. Each says what the library does for now.
+
+- **Should a site with a loop still get a diagram?** It doesn't. No sequence can keep every order in
+  a loop, and dropping a note would be a guess, so the call returns the loops and nothing else.
+- **Should a site whose dates conflict still get them?** It does. The order doesn't depend on dates,
+  so the sequence comes back with the conflicts beside it, and the deposits concerned have a range
+  that ends before it begins.
+- **Can a find give a latest date?** No. An old coin can be dropped or dug up again at any later
+  time, so only a dated structure says how late a deposit can be.
+
+## Rules that must always hold
+1. Every order that we recorded is still in the simplified sequence.
+2. The sequence shows no order that we didn't record, and merges only what we said is the same.
+3. No deposit is allowed to be older than a find or a structure in or beneath it, or younger than a
+   dated structure that it's part of or that lies above it.
+4. Every date limit names the find or the structure that it really comes from.
+5. A find that we marked as intrusive is never used.
+6. A circular sequence is always reported, with notes of ours that really form the loop.
+7. Dates that can't both be right are always reported, and no others are.
