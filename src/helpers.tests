@@ -1,0 +1,31 @@
+// Short ways to write records in a test.
+import ./records { Context, Find, Note, Records, Structure, Year }
+
+pub fn site(
+  contexts: [Context],
+  notes: [Note] = [],
+  finds: [Find] = [],
+  structures: [Structure] = [],
+) -> Records {
+  Records { contexts, notes, finds, structures }
+}
+
+pub fn above(subject: Context, object: Context) -> Note {
+  Note { subject, relation: :above, object }
+}
+
+pub fn same(subject: Context, object: Context) -> Note {
+  Note { subject, relation: :same_as, object }
+}
+
+pub fn coin(context: Context, earliest: Year) -> Find {
+  Find { context, earliest, is_intrusive: false }
+}
+
+pub fn intrusive_coin(context: Context, earliest: Year) -> Find {
+  Find { context, earliest, is_intrusive: true }
+}
+
+pub fn wall(context: Context, earliest: Year?, latest: Year?) -> Structure {
+  Structure { context, earliest, latest }
+}

@@ -1,0 +1,97 @@
+// What the archaeologists recorded, as the records program passes it in.
+
+// The site's own number for one floor, pit or layer. Any numbers will do, in any order.
+pub type Context = Int
+
+// Years are only ever compared, so any calendar that counts upward will do, such as -44 for 44 BC.
+pub type Year = Int
+
+// What a note says of its subject. Lying above and cutting both make the subject the later one.
+pub type Relation = above | below | cuts | cut_by | same_as
+
+// One line of a context sheet, read as "subject relation object".
+pub data Note { subject: Context, relation: Relation, object: Context }
+
+// An object that was found in a context.
+pub data Find {
+  context: Context,
+  // The first year in which it could have been made.
+  earliest: Year,
+  // Whether it got in after the deposit was formed, as down a burrow. If so, it's ignored.
+  is_intrusive: Bool,
+}
+
+// A context whose own making is dated, as by an inscription or a document.
+pub data Structure {
+  context: Context,
+  // The first year in which it could have been built, if that's known.
+  earliest: Year?,
+  // The last year in which it could have been built, if that's known.
+  latest: Year?,
+}
+
+// All of a site's records. Results name a note, a find or a structure by its position here.
+pub data Records {
+  // Each context, once.
+  contexts: [Context],
+  notes: [Note],
+  finds: [Find],
+  structures: [Structure],
+}
+
+// A record that can't be used. Each case holds that record's position.
+pub type BadRecord =
+  | repeated_context(Size)
+  | unknown_context_in_note(Size)
+  | unknown_context_in_find(Size)
+  | unknown_context_in_structure(Size)
+  | structure_ends_before_it_begins(Size)
+
+// Whether each context is listed once, and the other records name only those and make sense.
+pub spec fn Records.are_usable(self) -> Bool {
+  are_distinct(@contexts)
+    and (every note in @notes { @contexts.has(note.subject) and @contexts.has(note.object) })
+    and (every find in @finds { find.is_intrusive or @contexts.has(find.context) })
+    and (every structure in @structures { @contexts.has(structure.context) })
+    and (every structure in @structures { not structure.has_backward_dates() })
+}
+
+pub spec fn are_distinct(contexts: [Context]) -> Bool {
+  every j in 0..contexts.size {
+    every i in 0..j { contexts[i] != contexts[j] }
+  }
+}
+
+// Fails with the first record that can't be used. A context that isn't listed is most likely a slip
+// of the pen, and taking it as a new one would silently lose the order that was meant.
+pub fn Records.validate(self) fails BadRecord {
+  claim succeeds == @are_usable()
+
+  var listed = Set<Context>()
+  for at, context in @contexts {
+    invariant every other: Context { listed.has(other) == @contexts[..at].has(other) }
+    invariant are_distinct(@contexts[..at])
+
+    if listed.has(context) { fail :repeated_context(at) }
+    listed.add(context)
+  }
+
+  for at, note in @notes {
+    if not listed.has(note.subject) or not listed.has(note.object) {
+      fail :unknown_context_in_note(at)
+    }
+  }
+
+  for at, find in @finds {
+    if not find.is_intrusive and not listed.has(find.context) { fail :unknown_context_in_find(at) }
+  }
+
+  for at, structure in @structures {
+    if not listed.has(structure.context) { fail :unknown_context_in_structure(at) }
+    if structure.has_backward_dates() { fail :structure_ends_before_it_begins(at) }
+  }
+}
+
+fn Structure.has_backward_dates(self) -> Bool {
+  @earliest is some(earliest) and @latest is some(latest) and latest < earliest
+}
