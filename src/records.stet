@@ -12,6 +12,18 @@ pub type Relation = above | below | cuts | cut_by | same_as
 // One line of a context sheet, read as "subject relation object".
 pub data Note { subject: Context, relation: Relation, object: Context }
 
+// The context that a note puts higher in the sequence, and the one that it puts lower.
+pub data Order { upper: Context, lower: Context }
+
+// Returns none for a note that only says two contexts are the same.
+pub fn Note.order(self) -> Order? {
+  match @relation {
+    :above | :cuts => Order { upper: @subject, lower: @object }
+    :below | :cut_by => Order { upper: @object, lower: @subject }
+    :same_as => none
+  }
+}
+
 // An object that was found in a context.
 pub data Find {
   context: Context,
