@@ -1,1 +1,51 @@
 // Turns an excavation's records into an ordered sequence of deposits, known as a Harris matrix.
+part src/promises
+
+import ./src/levels { lay_out }
+import ./src/links { Link, have_no_repeats, is_implied, reaches, simplified_links }
+import ./src/merging { is_grouping }
+import ./src/records { BadRecord, Context, Records }
+
+// One box of the diagram.
+pub data Deposit {
+  // The contexts that the notes say are this one deposit, in the order that they were listed.
+  contexts: List<Context>,
+  // Its row, from 0 at the top. Levels are for drawing: only links say which deposit is the later.
+  level: Size,
+}
+
+// What the records say about the order of a site. A deposit is named by its position in `deposits`.
+pub data Sequence {
+  // Level by level, from the top. Within a level, they're in the order that contexts were listed.
+  deposits: List<Deposit>,
+  // The deposit that each context is in.
+  deposit_of: Map<Context, Size>,
+  // The lines to draw, in order of their upper deposits and then their lower ones.
+  links: List<Link>,
+}
+
+// Why there's no sequence.
+pub type Problem =
+  | bad_record(BadRecord)
+  // The notes contradict each other, so no sequence can keep them all.
+  | circular
+
+// Works out a site's sequence. It keeps nothing of the records, and no state between calls.
+export fn build_sequence(records: Records) -> Sequence fails Problem {
+  claim (fails :bad_record(_)) == not records.are_usable()
+  claim if succeeds { result.merges_as_noted(records) }
+  claim if succeeds { result.keeps_every_order(records) }
+  claim if succeeds { result.invents_no_order(records) }
+  claim if succeeds { result.has_no_redundant_link() }
+  claim if succeeds { result.is_on_levels() }
+
+  records.validate() catch bad { fail :bad_record(bad) }
+  layout = lay_out(records) else fail :circular
+  links = simplified_links(records.notes, layout)
+  deposits = List.filled_by(layout.members.size, at => Deposit {
+    contexts: layout.members[at],
+    level: layout.levels[at],
+  })
+
+  Sequence { deposits, deposit_of: layout.deposit_of, links }
+}

@@ -1,0 +1,121 @@
+// Compares the library with a slow model that's written from SPEC.md, and shares none of its code.
+// The contexts here are numbered from 0, so that they can index the model's tables.
+import random
+import /harris { Sequence, build_sequence }
+import /src/records { Context, Note, Records, Relation }
+
+// For each pair of contexts, whether the notes put the first at or over the second.
+type Model { at_or_over: List<List<Bool>> }
+
+// The ways that a note can be followed without going upward.
+fn steps(note: Note) -> List<(Context, Context)> {
+  match note.relation {
+    :above | :cuts => [(note.subject, note.object)]
+    :below | :cut_by => [(note.object, note.subject)]
+    :same_as => [(note.subject, note.object), (note.object, note.subject)]
+  }
+}
+
+fn Model.of(count: Size, notes: [Note]) -> Model {
+  var at_or_over = List.filled_by(count, a => List.filled_by(count, b => a == b))
+  for (a, b) in notes.flat_map(steps) { at_or_over[a][b] = true }
+  for via in 0..count {
+    for a in 0..count {
+      if not at_or_over[a][via] { continue }
+      for b in 0..count {
+        if at_or_over[via][b] { at_or_over[a][b] = true }
+      }
+    }
+  }
+
+  Model { at_or_over }
+}
+
+fn Model.is_same(self, a: Context, b: Context) -> Bool { @at_or_over[a][b] and @at_or_over[b][a] }
+
+fn Model.is_over(self, a: Context, b: Context) -> Bool { @at_or_over[a][b] and not @is_same(a, b) }
+
+fn Model.is_circular(self, notes: [Note]) -> Bool {
+  notes.any(note => note.relation != :same_as and @is_same(note.subject, note.object))
+}
+
+fn expect_order(records: Records, model: Model, sequence: Sequence) {
+  drawn = Set.of(sequence.links.map(link => (link.upper, link.lower)))
+  expect drawn.size == sequence.links.size
+
+  for a in records.contexts {
+    at = sequence.deposit_of[a]
+    expect sequence.deposits[at].contexts == records.contexts.filter(b => model.is_same(a, b))
+
+    over = records.contexts.filter(b => model.is_over(b, a))
+    levels = over.map(b => sequence.deposits[sequence.deposit_of[b]].level)
+    expect sequence.deposits[at].level == (levels.max() else -1) + 1
+
+    for b in records.contexts {
+      is_next = model.is_over(b, a) and not over.any(between => model.is_over(b, between))
+      expect drawn.has((sequence.deposit_of[b], at)) == is_next
+    }
+  }
+}
+
+fn expect_agreement(records: Records) {
+  model = Model.of(records.contexts.size, records.notes)
+  sequence = build_sequence(records) catch :circular {
+    expect model.is_circular(records.notes)
+    return
+  }
+
+  expect not model.is_circular(records.notes)
+  expect_order(records, model, sequence)
+}
+
+type Dig { contexts: List<Context>, notes: List<Note> = [] }
+
+fn Dig.records(self) -> Records {
+  Records { contexts: @contexts, notes: @notes, finds: [], structures: [] }
+}
+
+// Gives each context a true depth, and writes notes that agree with those, apart from `mistakes`.
+fn random_dig(seed: u64, count: Size, mistakes: Size) -> Dig {
+  var rng = random.new(seed), dig = Dig { contexts: List.filled_by(count, at => at) }
+  rng.shuffle(edit dig.contexts)
+  depths = List.filled_by(count, _ => rng.below(count))
+  for _ in 0..rng.below(4 * count) {
+    subject = rng.below(count)
+    object = rng.below(count)
+    relations: List<Relation> = match (depths[subject] - depths[object]).sign() {
+      -1 => [:above, :cuts]
+      1 => [:below, :cut_by]
+      else => [:same_as]
+    }
+
+    dig.notes.push(Note { subject, relation: relations[rng.below(relations.size)], object })
+  }
+
+  for _ in 0..mistakes {
+    relation = Relation.all[rng.below(Relation.all.size)]
+    dig.notes.push(Note { subject: rng.below(count), relation, object: rng.below(count) })
+  }
+
+  rng.shuffle(edit dig.notes)
+  dig
+}
+
+test "small sites agree with the model" {
+  for seed in 0..1500 {
+    expect_agreement(random_dig(u64(seed), 1 + seed % 11, seed % 4).records())
+  }
+}
+
+test "sites of more than one batch agree with the model" {
+  for seed in 0..12 {
+    expect_agreement(random_dig(u64(seed), 100 + seed * 5, seed % 3).records())
+  }
+}
+
+type Few = Int where 0 <= it < 5
+
+test "any notes at all agree with the model" (written: List<(Few, Relation, Few)>) {
+  notes = written.map(((subject, relation, object)) => Note { subject, relation, object })
+  expect_agreement(Dig { contexts: [3, 1, 4, 0, 2], notes }.records())
+}
