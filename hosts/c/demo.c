@@ -1,0 +1,113 @@
+// A small records program, which passes one trench's records to the library and prints the answer.
+#include <inttypes.h>
+#include <stdio.h>
+
+#include "harris.h"
+
+#define COUNT(array) (sizeof(array) / sizeof *(array))
+
+static const char *const relation_words[] = {
+  [harris_Relation_above] = "lies above",
+  [harris_Relation_below] = "lies below",
+  [harris_Relation_cuts] = "cuts",
+  [harris_Relation_cut_by] = "is cut by",
+  [harris_Relation_same_as] = "is the same as",
+};
+
+static void print_note(const harris_Records *records, int64_t position) {
+  const harris_Note *note = &records->notes.data[position];
+  printf("note %" PRId64 ": %" PRId64 " %s %" PRId64 "\n", position, note->subject,
+         relation_words[note->relation], note->object);
+}
+
+static void print_contexts(const harris_Deposit *deposit) {
+  for (size_t i = 0; i < deposit->contexts.size; i++) {
+    printf("%s%" PRId64, i ? "=" : "", deposit->contexts.data[i]);
+  }
+}
+
+static void print_sequence(const harris_Records *records, const harris_Sequence *sequence) {
+  const harris_Deposit *deposits = sequence->deposits.data;
+  for (size_t i = 0; i < sequence->deposits.size; i++) {
+    printf("Level %" PRId64 ": ", deposits[i].level);
+    print_contexts(&deposits[i]);
+    printf("\n");
+  }
+
+  for (size_t i = 0; i < sequence->links.size; i++) {
+    const harris_Link *link = &sequence->links.data[i];
+    printf("Draw ");
+    print_contexts(&deposits[link->upper]);
+    printf(" over ");
+    print_contexts(&deposits[link->lower]);
+    printf(", for ");
+    print_note(records, link->note);
+  }
+}
+
+static void print_bad_record(const harris_BadRecord *bad) {
+  switch (bad->kind) {
+    case harris_BadRecord_repeated_context:
+      printf("The context at position %" PRId64 " is already listed.\n", bad->repeated_context);
+      break;
+    case harris_BadRecord_unknown_context_in_note:
+      printf("Note %" PRId64 " names an unknown context.\n", bad->unknown_context_in_note);
+      break;
+    case harris_BadRecord_unknown_context_in_find:
+      printf("Find %" PRId64 " names an unknown context.\n", bad->unknown_context_in_find);
+      break;
+    case harris_BadRecord_unknown_context_in_structure:
+      printf("Structure %" PRId64 " names an unknown context.\n", bad->unknown_context_in_structure);
+      break;
+    case harris_BadRecord_structure_ends_before_it_begins:
+      printf("Structure %" PRId64 " has its dates backward.\n", bad->structure_ends_before_it_begins);
+      break;
+  }
+}
+
+static void report(const char *title, const harris_Records *records) {
+  printf("== %s\n", title);
+
+  // With the `try` form, a lack of memory or a malformed argument doesn't end the process.
+  harris_Heap heap = {0};
+  harris_SequenceOrProblem result;
+  if (harris_try_build_sequence(&heap, records, &result) != harris_RETURNED) {
+    printf("The call stopped: %s\n", harris_stopped());
+  } else if (result.kind == harris_SequenceOrProblem_ok) {
+    print_sequence(records, &result.ok);
+  } else if (result.failed.kind == harris_Problem_circular) {
+    printf("The notes are circular.\n");
+  } else {
+    print_bad_record(&result.failed.bad_record);
+  }
+
+  harris_free_heap(&heap);  // This frees the whole result.
+}
+
+int main(void) {
+  enum { STREET = 1001, PIT_FILL, PIT, FLOOR_EAST, FLOOR_WEST, RUBBLE, HEARTH, CLAY };
+  int64_t contexts[] = {STREET, PIT_FILL, PIT, FLOOR_EAST, FLOOR_WEST, RUBBLE, HEARTH, CLAY};
+  harris_Note notes[] = {
+    {.subject = STREET, .relation = harris_Relation_above, .object = PIT_FILL},
+    {.subject = STREET, .relation = harris_Relation_above, .object = FLOOR_WEST},
+    {.subject = PIT_FILL, .relation = harris_Relation_above, .object = PIT},
+    {.subject = PIT, .relation = harris_Relation_cuts, .object = FLOOR_EAST},
+    {.subject = RUBBLE, .relation = harris_Relation_cut_by, .object = PIT},
+    {.subject = FLOOR_EAST, .relation = harris_Relation_same_as, .object = FLOOR_WEST},
+    {.subject = FLOOR_EAST, .relation = harris_Relation_above, .object = RUBBLE},
+    {.subject = HEARTH, .relation = harris_Relation_below, .object = FLOOR_WEST},
+    {.subject = RUBBLE, .relation = harris_Relation_above, .object = CLAY},
+    {.subject = HEARTH, .relation = harris_Relation_above, .object = CLAY},
+  };
+  harris_Records records = {
+    .contexts = {contexts, COUNT(contexts)},
+    .notes = {notes, COUNT(notes)},
+  };
+  report("The trench as it was recorded", &records);
+
+  notes[9].object = PIT;
+  report("If note 9 had the wrong number", &records);
+
+  notes[9].object = 1080;
+  report("If it had a number that was never given out", &records);
+}

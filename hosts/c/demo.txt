@@ -1,0 +1,19 @@
+== The trench as it was recorded
+Level 0: 1001
+Level 1: 1002
+Level 2: 1003
+Level 3: 1004=1005
+Level 4: 1006
+Level 4: 1007
+Level 5: 1008
+Draw 1001 over 1002, for note 0: 1001 lies above 1002
+Draw 1002 over 1003, for note 2: 1002 lies above 1003
+Draw 1003 over 1004=1005, for note 3: 1003 cuts 1004
+Draw 1004=1005 over 1006, for note 6: 1004 lies above 1006
+Draw 1004=1005 over 1007, for note 7: 1007 lies below 1005
+Draw 1006 over 1008, for note 8: 1006 lies above 1008
+Draw 1007 over 1008, for note 9: 1007 lies above 1008
+== If note 9 had the wrong number
+The notes are circular.
+== If it had a number that was never given out
+Note 9 names an unknown context.
