@@ -3,6 +3,7 @@ part src/promises
 
 import ./src/levels { lay_out }
 import ./src/links { Link, have_no_repeats, is_implied, reaches, simplified_links }
+import ./src/loops { Loop, find_loops }
 import ./src/merging { is_grouping }
 import ./src/records { BadRecord, Context, Records }
 
@@ -27,8 +28,9 @@ pub data Sequence {
 // Why there's no sequence.
 pub type Problem =
   | bad_record(BadRecord)
-  // The notes contradict each other, so no sequence can keep them all.
-  | circular
+  // The notes contradict each other, so no sequence can keep them all. No two of these loops have a
+  // note in common, so each needs its own correction, and the notes that are in none have no loop.
+  | circular(List<Loop>)
 
 // Works out a site's sequence. It keeps nothing of the records, and no state between calls.
 export fn build_sequence(records: Records) -> Sequence fails Problem {
@@ -38,9 +40,17 @@ export fn build_sequence(records: Records) -> Sequence fails Problem {
   claim if succeeds { result.invents_no_order(records) }
   claim if succeeds { result.has_no_redundant_link() }
   claim if succeeds { result.is_on_levels() }
+  claim if fails :circular(loops) {
+    loops.size > 0 and every found in loops { found.is_in(records.notes) }
+  }
 
   records.validate() catch bad { fail :bad_record(bad) }
-  layout = lay_out(records) else fail :circular
+  layout = lay_out(records) else {
+    loops = find_loops(records)
+    if loops.is_empty() { panic("circular notes have a loop") }
+    fail :circular(loops)
+  }
+
   links = simplified_links(records.notes, layout)
   deposits = List.filled_by(layout.members.size, at => Deposit {
     contexts: layout.members[at],

@@ -2,6 +2,7 @@
 // The contexts here are numbered from 0, so that they can index the model's tables.
 import random
 import /harris { Sequence, build_sequence }
+import /src/loops { Loop }
 import /src/records { Context, Note, Records, Relation }
 
 // For each pair of contexts, whether the notes put the first at or over the second.
@@ -58,10 +59,32 @@ fn expect_order(records: Records, model: Model, sequence: Sequence) {
   }
 }
 
+fn expect_loops(records: Records, loops: [Loop]) {
+  var reported = Set<Size>()
+  for found in loops {
+    expect Set.of(found.contexts).size == found.notes.size
+    expect found.notes.any(note => records.notes[note].relation != :same_as)
+    for at, note in found.notes {
+      next = found.contexts[(at + 1) % found.contexts.size]
+      expect steps(records.notes[note]).has((found.contexts[at], next))
+      expect not reported.has(note)
+      reported.add(note)
+    }
+  }
+
+  var rest = List<Note>()
+  for at, note in records.notes {
+    if not reported.has(at) { rest.push(note) }
+  }
+
+  expect not Model.of(records.contexts.size, rest).is_circular(rest)
+}
+
 fn expect_agreement(records: Records) {
   model = Model.of(records.contexts.size, records.notes)
-  sequence = build_sequence(records) catch :circular {
+  sequence = build_sequence(records) catch :circular(loops) {
     expect model.is_circular(records.notes)
+    expect_loops(records, loops)
     return
   }
 

@@ -20,6 +20,13 @@ static void print_note(const harris_Records *records, int64_t position) {
          relation_words[note->relation], note->object);
 }
 
+static void print_notes(const harris_Records *records, const harris_IntList *positions) {
+  for (size_t i = 0; i < positions->size; i++) {
+    printf("  ");
+    print_note(records, positions->data[i]);
+  }
+}
+
 static void print_contexts(const harris_Deposit *deposit) {
   for (size_t i = 0; i < deposit->contexts.size; i++) {
     printf("%s%" PRId64, i ? "=" : "", deposit->contexts.data[i]);
@@ -76,7 +83,10 @@ static void report(const char *title, const harris_Records *records) {
   } else if (result.kind == harris_SequenceOrProblem_ok) {
     print_sequence(records, &result.ok);
   } else if (result.failed.kind == harris_Problem_circular) {
-    printf("The notes are circular.\n");
+    for (size_t i = 0; i < result.failed.circular.size; i++) {
+      printf("These notes form a loop:\n");
+      print_notes(records, &result.failed.circular.data[i].notes);
+    }
   } else {
     print_bad_record(&result.failed.bad_record);
   }

@@ -14,6 +14,10 @@ Draw 1004=1005 over 1007, for note 7: 1007 lies below 1005
 Draw 1006 over 1008, for note 8: 1006 lies above 1008
 Draw 1007 over 1008, for note 9: 1007 lies above 1008
 == If note 9 had the wrong number
-The notes are circular.
+These notes form a loop:
+  note 3: 1003 cuts 1004
+  note 5: 1004 is the same as 1005
+  note 7: 1007 lies below 1005
+  note 9: 1007 lies above 1003
 == If it had a number that was never given out
 Note 9 names an unknown context.

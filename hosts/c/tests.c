@@ -34,6 +34,20 @@ static void a_sequence_can_be_read_and_freed(void) {
   harris_drop_Sequence(&result.ok);
 }
 
+static void loops_can_be_read_and_freed(void) {
+  harris_Note circular[] = {notes[1], notes[2], {.subject = 0, .relation = harris_Relation_cuts, .object = INT64_MAX}};
+  harris_Records records = site;
+  records.notes = (harris_NoteSlice){circular, COUNT(circular)};
+
+  harris_SequenceOrProblem result = harris_build_sequence(&records);
+  assert(result.kind == harris_SequenceOrProblem_failed && result.failed.kind == harris_Problem_circular);
+  assert(result.failed.circular.size == 1);
+
+  const harris_Loop *loop = &result.failed.circular.data[0];
+  assert(loop->notes.size == 3 && loop->notes.data[2] == 2 && loop->contexts.data[0] == INT64_MAX);
+  harris_drop_Problem(&result.failed);
+}
+
 static void empty_records_may_have_null_pointers(void) {
   harris_SequenceOrProblem result = harris_build_sequence(&(harris_Records){0});
   assert(result.kind == harris_SequenceOrProblem_ok && result.ok.deposits.size == 0);
@@ -70,6 +84,7 @@ static void threads_can_share_records(void) {
 
 int main(void) {
   a_sequence_can_be_read_and_freed();
+  loops_can_be_read_and_freed();
   empty_records_may_have_null_pointers();
   a_relation_that_does_not_exist_stops_the_call();
   running_out_of_memory_stops_the_call();

@@ -1,0 +1,42 @@
+import ./helpers { above, same, site }
+
+fn loop_notes(notes: [Note]) -> List<List<Size>> {
+  find_loops(site([1, 2, 3, 4, 5, 6], notes)).map(found => found.notes.sorted())
+}
+
+test "a loop is given in order, without the notes that lead in or out" {
+  notes = [above(4, 1), above(1, 2), above(3, 1), above(3, 5), above(2, 3)]
+  expect find_loops(site([1, 2, 3, 4, 5], notes))
+    == [Loop { notes: [1, 4, 2], contexts: [1, 2, 3] }]
+}
+
+test "a context that's noted as above itself is a loop" {
+  expect loop_notes([above(1, 2), above(2, 2)]) == [[1]]
+}
+
+test "a loop includes the notes that merge its contexts" {
+  expect loop_notes([same(1, 2), same(3, 2), above(1, 3), same(3, 4)]) == [[0, 1, 2]]
+}
+
+test "notes that only merge are no loop" {
+  expect loop_notes([same(1, 2), same(2, 3), same(3, 1), same(4, 4)]) == []
+}
+
+test "separate mistakes are all reported, even in one tangle" {
+  expect loop_notes([above(1, 2), above(2, 1), above(2, 3), above(3, 2)]) == [[0, 1], [2, 3]]
+}
+
+test "one wrong note is reported once, by its shortest loop" {
+  long_way: List<Note> = [above(1, 2), above(2, 3), above(3, 4), above(4, 5)]
+  expect loop_notes(long_way + [above(1, 6), above(6, 5), above(5, 1)]) == [[4, 5, 6]]
+}
+
+test "the check refuses notes that aren't a loop" {
+  notes = [above(1, 2), above(2, 1), same(1, 2), same(2, 1)]
+  expect Loop { notes: [0, 1], contexts: [1, 2] }.is_in(notes)
+  expect not Loop { notes: [0, 1], contexts: [2, 1] }.is_in(notes)
+  expect not Loop { notes: [0], contexts: [1] }.is_in(notes)
+  expect not Loop { notes: [2, 3], contexts: [1, 2] }.is_in(notes)
+  expect not Loop { notes: [0, 4], contexts: [1, 2] }.is_in(notes)
+  expect not Loop { notes: [], contexts: [] }.is_in(notes)
+}

@@ -1,0 +1,82 @@
+// Follows the notes from context to context, to find those behind a contradiction. It works on the
+// notes as they were written, so a trail includes the "same as" notes that it depends on.
+import graph { Components, Network, Search }
+import ./records { Context, Note, Records }
+
+// One way to follow a note. `from` and `to` are positions in the list of contexts.
+pub data Step { note: Size, from: Size, to: Size }
+
+// Whether a note puts one context over another, or says that they're the same.
+pub fn leads(note: Note, from: Context, to: Context) -> Bool {
+  is_forward = note.subject == from and note.object == to
+  is_backward = note.object == from and note.subject == to
+  match note.relation {
+    :above | :cuts => is_forward
+    :below | :cut_by => is_backward
+    :same_as => is_forward or is_backward
+  }
+}
+
+// Every step that can be taken. The network's edges are numbered as `steps` is.
+pub type Trails { pub readonly steps: List<Step>, network: Network }
+
+pub fn Trails.of(records: Records) -> Trails {
+  var position_of = Map<Context, Size>(), steps = List<Step>()
+  for at, context in records.contexts { position_of[context] = at }
+  for at, note in records.notes {
+    if note.order() is some(order) {
+      steps.push(Step { note: at, from: position_of[order.upper], to: position_of[order.lower] })
+    } else {
+      steps.push(Step { note: at, from: position_of[note.subject], to: position_of[note.object] })
+      steps.push(Step { note: at, from: position_of[note.object], to: position_of[note.subject] })
+    }
+  }
+
+  edges: List<(Int, Int)> = steps.map(step => (step.from, step.to))
+  network =
+    Network.from_edges(records.contexts.size, edges) else panic("over 2^30 contexts or steps")
+  Trails { steps, network }
+}
+
+// Returns working memory for searches. Reusing it lets each cost only as much as it visits.
+pub fn Trails.new_search(self) -> Search { Search.new(@network.graph.node_count) }
+
+// Returns the shortest trail between two contexts, if there's one of at most `max_steps`.
+pub fn Trails.shortest(
+  self,
+  edit search: Search,
+  from: Size,
+  to: Size,
+  max_steps: Int,
+  may_take: fn(Step) -> Bool,
+) -> List<Step>? {
+  // allow(slow-guard): the list that it checks has one item.
+  search.start([graph.Step { to: from, cost: 0 }])
+  while search.next() is some((at, distance)) and distance <= max_steps {
+    if search.paths.path(to) is some(path) {
+      return if path.cost <= max_steps { path.edges.map(edge => @steps[edge]) } else { none }
+    }
+
+    @step_from(edit search, at, may_take)
+  }
+
+  none
+}
+
+fn Trails.step_from(self, edit search: Search, at: Size, may_take: fn(Step) -> Bool) {
+  for edge in @network.out_edges(at) {
+    step = @steps[edge]
+    if may_take(step) { _ = search.relax(graph.Step { to: step.to, cost: 1, edge }) }
+  }
+}
+
+// Groups the contexts that have trails to each other, without the notes that are left out.
+pub fn Trails.tangles(self, is_left_out: [Bool]) -> Components {
+  remaining = graph.Graph.filled_by(@network.graph.node_count, (edit edges, at) => {
+    for edge in @network.out_edges(at) {
+      if not is_left_out[@steps[edge].note] { edges.add(@steps[edge].to) }
+    }
+  })
+
+  remaining.strongly_connected_components()
+}
