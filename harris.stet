@@ -1,6 +1,7 @@
 // Turns an excavation's records into an ordered sequence of deposits, known as a Harris matrix.
 part src/promises
 
+import ./src/dating { Evidence, Limit, carry_limits, gather_evidence }
 import ./src/levels { lay_out }
 import ./src/links { Link, have_no_repeats, is_implied, reaches, simplified_links }
 import ./src/loops { Loop, find_loops }
@@ -13,6 +14,10 @@ pub data Deposit {
   contexts: List<Context>,
   // Its row, from 0 at the top. Levels are for drawing: only links say which deposit is the later.
   level: Size,
+  // It can't have formed before this year, because of a find or a structure in or beneath it.
+  not_before: Limit?,
+  // It can't have formed after this year, because of a structure that it's part of or lies beneath.
+  not_after: Limit?,
 }
 
 // What the records say about the order of a site. A deposit is named by its position in `deposits`.
@@ -40,6 +45,8 @@ export fn build_sequence(records: Records) -> Sequence fails Problem {
   claim if succeeds { result.invents_no_order(records) }
   claim if succeeds { result.has_no_redundant_link() }
   claim if succeeds { result.is_on_levels() }
+  claim if succeeds { result.names_true_sources(records) }
+  claim if succeeds { result.respects_every_date(records) }
   claim if fails :circular(loops) {
     loops.size > 0 and every found in loops { found.is_in(records.notes) }
   }
@@ -52,9 +59,16 @@ export fn build_sequence(records: Records) -> Sequence fails Problem {
   }
 
   links = simplified_links(records.notes, layout)
-  deposits = List.filled_by(layout.members.size, at => Deposit {
+  count = layout.members.size
+  earliest = gather_evidence(records, :earliest)
+  latest = gather_evidence(records, :latest)
+  not_before = carry_limits(:earliest, earliest, layout.deposit_of, count, links)
+  not_after = carry_limits(:latest, latest, layout.deposit_of, count, links)
+  deposits = List.filled_by(count, at => Deposit {
     contexts: layout.members[at],
     level: layout.levels[at],
+    not_before: not_before[at],
+    not_after: not_after[at],
   })
 
   Sequence { deposits, deposit_of: layout.deposit_of, links }

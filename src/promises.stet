@@ -58,3 +58,63 @@ spec fn Sequence.is_on_levels(self) -> Bool {
       link.lower < @deposits.size and @deposits[link.upper].level < @deposits[link.lower].level
     }
 }
+
+// Whether a context is part of a deposit, or lies somewhere beneath it.
+spec fn Sequence.is_in_or_beneath(self, context: Context, deposit: Int) -> Bool {
+  @deposit_of.get(context) is some(home) and reaches(@links, deposit, home)
+}
+
+spec fn Sequence.is_in_or_above(self, context: Context, deposit: Int) -> Bool {
+  @deposit_of.get(context) is some(home) and reaches(@links, home, deposit)
+}
+
+// Each limit names a record that gives that very year and applies to the deposit. It's never an
+// intrusive find.
+spec fn Sequence.names_true_sources(self, records: Records) -> Bool {
+  (every at, deposit in @deposits {
+    if deposit.not_before is some(limit) {
+      match limit.source {
+        :find(i) => records.finds.get(i) is some(find)
+          and not find.is_intrusive
+          and find.earliest == limit.year
+          and @is_in_or_beneath(find.context, at)
+        :structure(i) => records.structures.get(i) is some(structure)
+          and structure.earliest == limit.year
+          and @is_in_or_beneath(structure.context, at)
+      }
+    }
+  })
+    and every at, deposit in @deposits {
+      if deposit.not_after is some(limit) {
+        limit.source is :structure(i)
+          and records.structures.get(i) is some(structure)
+          and structure.latest == limit.year
+          and @is_in_or_above(structure.context, at)
+      }
+    }
+}
+
+// No deposit may be older than anything that it seals, or younger than a structure that seals it.
+spec fn Sequence.respects_every_date(self, records: Records) -> Bool {
+  (every find in records.finds {
+    every at, deposit in @deposits {
+      if not find.is_intrusive and @is_in_or_beneath(find.context, at) {
+        deposit.not_before is some(limit) and limit.year >= find.earliest
+      }
+    }
+  })
+    and (every structure in records.structures {
+      every at, deposit in @deposits {
+        if structure.earliest is some(year) and @is_in_or_beneath(structure.context, at) {
+          deposit.not_before is some(limit) and limit.year >= year
+        }
+      }
+    })
+    and every structure in records.structures {
+      every at, deposit in @deposits {
+        if structure.latest is some(year) and @is_in_or_above(structure.context, at) {
+          deposit.not_after is some(limit) and limit.year <= year
+        }
+      }
+    }
+}

@@ -2,8 +2,9 @@
 // The contexts here are numbered from 0, so that they can index the model's tables.
 import random
 import /harris { Sequence, build_sequence }
+import /src/dating { Limit }
 import /src/loops { Loop }
-import /src/records { Context, Note, Records, Relation }
+import /src/records { Context, Find, Note, Records, Relation, Structure }
 
 // For each pair of contexts, whether the notes put the first at or over the second.
 type Model { at_or_over: List<List<Bool>> }
@@ -59,6 +60,48 @@ fn expect_order(records: Records, model: Model, sequence: Sequence) {
   }
 }
 
+// The limits that a context could rightly be given at each end, before the tightest is chosen.
+fn Model.earliest_limits(self, records: Records, context: Context) -> List<Limit> {
+  var limits = List<Limit>()
+  for at, find in records.finds {
+    if not find.is_intrusive and @at_or_over[context][find.context] {
+      limits.push(Limit { year: find.earliest, source: :find(at) })
+    }
+  }
+
+  for at, structure in records.structures {
+    if structure.earliest is some(year) and @at_or_over[context][structure.context] {
+      limits.push(Limit { year, source: :structure(at) })
+    }
+  }
+
+  limits
+}
+
+fn Model.latest_limits(self, records: Records, context: Context) -> List<Limit> {
+  var limits = List<Limit>()
+  for at, structure in records.structures {
+    if structure.latest is some(year) and @at_or_over[structure.context][context] {
+      limits.push(Limit { year, source: :structure(at) })
+    }
+  }
+
+  limits
+}
+
+fn expect_dates(records: Records, model: Model, sequence: Sequence) {
+  for context in records.contexts {
+    deposit = sequence.deposits[sequence.deposit_of[context]]
+    earliest = model.earliest_limits(records, context)
+    expect deposit.not_before?.year == earliest.map(limit => limit.year).max()
+    if deposit.not_before is some(limit) { expect earliest.has(limit) }
+
+    latest = model.latest_limits(records, context)
+    expect deposit.not_after?.year == latest.map(limit => limit.year).min()
+    if deposit.not_after is some(limit) { expect latest.has(limit) }
+  }
+}
+
 fn expect_loops(records: Records, loops: [Loop]) {
   var reported = Set<Size>()
   for found in loops {
@@ -90,12 +133,18 @@ fn expect_agreement(records: Records) {
 
   expect not model.is_circular(records.notes)
   expect_order(records, model, sequence)
+  expect_dates(records, model, sequence)
 }
 
-type Dig { contexts: List<Context>, notes: List<Note> = [] }
+type Dig {
+  contexts: List<Context>,
+  notes: List<Note> = [],
+  finds: List<Find> = [],
+  structures: List<Structure> = [],
+}
 
 fn Dig.records(self) -> Records {
-  Records { contexts: @contexts, notes: @notes, finds: [], structures: [] }
+  Records { contexts: @contexts, notes: @notes, finds: @finds, structures: @structures }
 }
 
 // Gives each context a true depth, and writes notes that agree with those, apart from `mistakes`.
@@ -118,6 +167,21 @@ fn random_dig(seed: u64, count: Size, mistakes: Size) -> Dig {
   for _ in 0..mistakes {
     relation = Relation.all[rng.below(Relation.all.size)]
     dig.notes.push(Note { subject: rng.below(count), relation, object: rng.below(count) })
+  }
+
+  // The years are few, and take no account of depth, so ties and conflicts are common.
+  for _ in 0..rng.below(count + 1) {
+    is_intrusive = rng.below(4) == 0
+    dig.finds.push(Find { context: rng.below(count), earliest: rng.below(9) - 4, is_intrusive })
+  }
+
+  for _ in 0..rng.below(count / 2 + 2) {
+    year = rng.below(9) - 4
+    dig.structures.push(Structure {
+      context: rng.below(count),
+      earliest: if rng.below(4) == 0 { none } else { year },
+      latest: if rng.below(4) == 0 { none } else { year + rng.below(5) },
+    })
   }
 
   rng.shuffle(edit dig.notes)

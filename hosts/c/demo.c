@@ -33,11 +33,29 @@ static void print_contexts(const harris_Deposit *deposit) {
   }
 }
 
+static void print_year(int64_t year) {
+  if (year < 0) printf("%" PRId64 " BC", -year);
+  else printf("AD %" PRId64, year);
+}
+
+static void print_limit(const harris_Records *records, const char *words, const harris_Limit *limit) {
+  printf("%s ", words);
+  print_year(limit->year);
+  if (limit->source.kind == harris_Source_find) {
+    printf(" (find %" PRId64 " in %" PRId64 ")", limit->source.find,
+           records->finds.data[limit->source.find].context);
+  } else {
+    printf(" (structure %" PRId64 ")", records->structures.data[limit->source.structure].context);
+  }
+}
+
 static void print_sequence(const harris_Records *records, const harris_Sequence *sequence) {
   const harris_Deposit *deposits = sequence->deposits.data;
   for (size_t i = 0; i < sequence->deposits.size; i++) {
     printf("Level %" PRId64 ": ", deposits[i].level);
     print_contexts(&deposits[i]);
+    if (deposits[i].not_before.is_some) print_limit(records, ", not before", &deposits[i].not_before.value);
+    if (deposits[i].not_after.is_some) print_limit(records, ", not after", &deposits[i].not_after.value);
     printf("\n");
   }
 
@@ -109,9 +127,20 @@ int main(void) {
     {.subject = RUBBLE, .relation = harris_Relation_above, .object = CLAY},
     {.subject = HEARTH, .relation = harris_Relation_above, .object = CLAY},
   };
+  harris_Find finds[] = {
+    {.context = RUBBLE, .earliest = 98},  // A coin of Trajan.
+    {.context = HEARTH, .earliest = -44},  // A coin of Caesar.
+    {.context = PIT_FILL, .earliest = 330},  // A coin of Constantine.
+    {.context = HEARTH, .earliest = 1600, .is_intrusive = true},  // A clay pipe, in a burrow.
+  };
+  harris_Structure structures[] = {
+    {.context = FLOOR_EAST, .earliest = {.is_some = true, .value = 123}, .latest = {.is_some = true, .value = 138}},
+  };
   harris_Records records = {
     .contexts = {contexts, COUNT(contexts)},
     .notes = {notes, COUNT(notes)},
+    .finds = {finds, COUNT(finds)},
+    .structures = {structures, COUNT(structures)},
   };
   report("The trench as it was recorded", &records);
 

@@ -1,11 +1,11 @@
 == The trench as it was recorded
-Level 0: 1001
-Level 1: 1002
-Level 2: 1003
-Level 3: 1004=1005
-Level 4: 1006
-Level 4: 1007
-Level 5: 1008
+Level 0: 1001, not before AD 330 (find 2 in 1002)
+Level 1: 1002, not before AD 330 (find 2 in 1002)
+Level 2: 1003, not before AD 123 (structure 1004)
+Level 3: 1004=1005, not before AD 123 (structure 1004), not after AD 138 (structure 1004)
+Level 4: 1006, not before AD 98 (find 0 in 1006), not after AD 138 (structure 1004)
+Level 4: 1007, not before 44 BC (find 1 in 1007), not after AD 138 (structure 1004)
+Level 5: 1008, not after AD 138 (structure 1004)
 Draw 1001 over 1002, for note 0: 1001 lies above 1002
 Draw 1002 over 1003, for note 2: 1002 lies above 1003
 Draw 1003 over 1004=1005, for note 3: 1003 cuts 1004
