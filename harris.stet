@@ -1,9 +1,10 @@
 // Turns an excavation's records into an ordered sequence of deposits, known as a Harris matrix.
-part src/promises
+part src/promises, src/lemmas/harris
 
+import ./src/conflicts { Conflict, find_conflicts }
 import ./src/dating { Evidence, Limit, carry_limits, gather_evidence }
 import ./src/levels { lay_out }
-import ./src/links { Link, have_no_repeats, is_implied, reaches, simplified_links }
+import ./src/links { Link, have_no_repeats, is_implied, reaches, reaches_on, simplified_links }
 import ./src/loops { Loop, find_loops }
 import ./src/merging { is_grouping }
 import ./src/records { BadRecord, Context, Records }
@@ -28,6 +29,8 @@ pub data Sequence {
   deposit_of: Map<Context, Size>,
   // The lines to draw, in order of their upper deposits and then their lower ones.
   links: List<Link>,
+  // The dates that contradict the order. If there are any, some ranges end before they begin.
+  conflicts: List<Conflict>,
 }
 
 // Why there's no sequence.
@@ -47,6 +50,16 @@ export fn build_sequence(records: Records) -> Sequence fails Problem {
   claim if succeeds { result.is_on_levels() }
   claim if succeeds { result.names_true_sources(records) }
   claim if succeeds { result.respects_every_date(records) }
+  claim if succeeds { result.lists_all_that_is_too_late(records) }
+  claim if succeeds { result.has_only_true_conflicts(records) }
+  claim if succeeds {
+    result.conflicts.is_empty() == result.has_only_possible_ranges()
+  }
+
+  claim if succeeds {
+    every conflict in result.conflicts { conflict.is_in(records) }
+  }
+
   claim if fails :circular(loops) {
     loops.size > 0 and every found in loops { found.is_in(records.notes) }
   }
@@ -64,6 +77,7 @@ export fn build_sequence(records: Records) -> Sequence fails Problem {
   latest = gather_evidence(records, :latest)
   not_before = carry_limits(:earliest, earliest, layout.deposit_of, count, links)
   not_after = carry_limits(:latest, latest, layout.deposit_of, count, links)
+  conflicts = find_conflicts(records, earliest, layout.deposit_of, not_after)
   deposits = List.filled_by(count, at => Deposit {
     contexts: layout.members[at],
     level: layout.levels[at],
@@ -71,5 +85,7 @@ export fn build_sequence(records: Records) -> Sequence fails Problem {
     not_after: not_after[at],
   })
 
-  Sequence { deposits, deposit_of: layout.deposit_of, links }
+  sequence = Sequence { deposits, deposit_of: layout.deposit_of, links, conflicts }
+  proof conflicts_match_ranges(sequence, records)
+  sequence
 }

@@ -1,7 +1,8 @@
 import ./src/helpers { above, same, site }
 
 test "a site with no records has an empty sequence" {
-  expect build_sequence(site([])) == Sequence { deposits: [], deposit_of: Map(), links: [] }
+  expect build_sequence(site([]))
+    == Sequence { deposits: [], deposit_of: Map(), links: [], conflicts: [] }
 }
 
 test "a floor that a pit has cut in two is one deposit" {

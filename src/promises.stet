@@ -118,3 +118,35 @@ spec fn Sequence.respects_every_date(self, records: Records) -> Bool {
       }
     }
 }
+
+// Whether this dates from after the latest year of the deposit that it's in.
+spec fn Sequence.is_too_late(self, item: Evidence) -> Bool {
+  @deposit_of.get(item.context) is some(home)
+    and @deposits.get(home) is some(deposit)
+    and deposit.not_after is some(limit)
+    and limit.year < item.limit.year
+}
+
+spec fn Sequence.lists_all_that_is_too_late(self, records: Records) -> Bool {
+  every item: Evidence {
+    if item.is_in(records, :earliest) and @is_too_late(item) {
+      any conflict in @conflicts { conflict.too_late.has(item) }
+    }
+  }
+}
+
+// What a conflict lists is in the records, is never an intrusive find, and really is too late.
+spec fn Sequence.has_only_true_conflicts(self, records: Records) -> Bool {
+  every conflict in @conflicts {
+    conflict.too_late.size > 0
+      and every item in conflict.too_late { item.is_in(records, :earliest) and @is_too_late(item) }
+  }
+}
+
+spec fn Sequence.has_only_possible_ranges(self) -> Bool {
+  every deposit in @deposits { deposit.has_possible_range() }
+}
+
+spec fn Deposit.has_possible_range(self) -> Bool {
+  not (@not_before is some(first) and @not_after is some(last) and last.year < first.year)
+}

@@ -18,7 +18,11 @@ pub fn leads(note: Note, from: Context, to: Context) -> Bool {
 }
 
 // Every step that can be taken. The network's edges are numbered as `steps` is.
-pub type Trails { pub readonly steps: List<Step>, network: Network }
+pub type Trails {
+  pub readonly steps: List<Step>,
+  position_of: Map<Context, Size>,
+  network: Network,
+}
 
 pub fn Trails.of(records: Records) -> Trails {
   var position_of = Map<Context, Size>(), steps = List<Step>()
@@ -35,7 +39,7 @@ pub fn Trails.of(records: Records) -> Trails {
   edges: List<(Int, Int)> = steps.map(step => (step.from, step.to))
   network =
     Network.from_edges(records.contexts.size, edges) else panic("over 2^30 contexts or steps")
-  Trails { steps, network }
+  Trails { steps, position_of, network }
 }
 
 // Returns working memory for searches. Reusing it lets each cost only as much as it visits.
@@ -50,8 +54,7 @@ pub fn Trails.shortest(
   max_steps: Int,
   may_take: fn(Step) -> Bool,
 ) -> List<Step>? {
-  // allow(slow-guard): the list that it checks has one item.
-  search.start([graph.Step { to: from, cost: 0 }])
+  start_at(edit search, from)
   while search.next() is some((at, distance)) and distance <= max_steps {
     if search.paths.path(to) is some(path) {
       return if path.cost <= max_steps { path.edges.map(edge => @steps[edge]) } else { none }
@@ -61,6 +64,39 @@ pub fn Trails.shortest(
   }
 
   none
+}
+
+// Returns the notes on the shortest trails from one context to several, each once and from the top.
+// There has to be a trail to each.
+pub fn Trails.notes_to_all(
+  self,
+  edit search: Search,
+  from: Context,
+  goals: [Context],
+  may_take: fn(Step) -> Bool,
+) -> List<Size> {
+  start_at(edit search, @position_of[from])
+  while search.next() is some((at, _)) { @step_from(edit search, at, may_take) }
+
+  var notes = List<Size>(), joined = Set.of([@position_of[from]])
+  for goal in goals {
+    branch_start = notes.size
+    var at = @position_of[goal]
+    while joined.add(at) {
+      (_, edge) = search.paths.last_step(at) else panic("there's a trail to each goal")
+      notes.push(@steps[edge].note)
+      at = @steps[edge].from
+    }
+
+    notes[branch_start..].reverse()
+  }
+
+  notes
+}
+
+fn start_at(edit search: Search, from: Size) {
+  // allow(slow-guard): the list that it checks has one item.
+  search.start([graph.Step { to: from, cost: 0 }])
 }
 
 fn Trails.step_from(self, edit search: Search, at: Size, may_take: fn(Step) -> Bool) {

@@ -2,7 +2,7 @@
 // The contexts here are numbered from 0, so that they can index the model's tables.
 import random
 import /harris { Sequence, build_sequence }
-import /src/dating { Limit }
+import /src/dating { Limit, Source }
 import /src/loops { Loop }
 import /src/records { Context, Find, Note, Records, Relation, Structure }
 
@@ -102,6 +102,38 @@ fn expect_dates(records: Records, model: Model, sequence: Sequence) {
   }
 }
 
+fn context_of(records: Records, source: Source) -> Context {
+  match source {
+    :find(at) => records.finds[at].context
+    :structure(at) => records.structures[at].context
+  }
+}
+
+fn expect_conflicts(records: Records, model: Model, sequence: Sequence) {
+  var too_late = Set<Limit>()
+  for context in records.contexts {
+    latest = model.latest_limits(records, context).map(limit => limit.year).min() else continue
+    too_late.extend(model.earliest_limits(records, context).filter(limit => limit.year > latest))
+  }
+
+  listed = sequence.conflicts.flat_map(conflict => conflict.too_late.map(item => item.limit))
+  expect Set.of(listed) == too_late and listed.size == too_late.size
+
+  for conflict in sequence.conflicts {
+    structure = records.structures[conflict.structure]
+    notes = conflict.notes.map(at => records.notes[at])
+    goals = conflict.too_late.map(item => context_of(records, item.limit.source))
+    expect conflict.too_late.all(item => structure.latest is some(year) and year < item.limit.year)
+
+    // The notes that are given are enough, and each leads to something that's too late.
+    shown = Model.of(records.contexts.size, notes).at_or_over
+    expect goals.all(goal => shown[structure.context][goal])
+    for note in notes {
+      expect goals.any(goal => shown[note.subject][goal] and shown[note.object][goal])
+    }
+  }
+}
+
 fn expect_loops(records: Records, loops: [Loop]) {
   var reported = Set<Size>()
   for found in loops {
@@ -134,6 +166,7 @@ fn expect_agreement(records: Records) {
   expect not model.is_circular(records.notes)
   expect_order(records, model, sequence)
   expect_dates(records, model, sequence)
+  expect_conflicts(records, model, sequence)
 }
 
 type Dig {

@@ -49,7 +49,22 @@ static void print_limit(const harris_Records *records, const char *words, const 
   }
 }
 
+static void print_conflict(const harris_Records *records, const harris_Conflict *conflict) {
+  const harris_Structure *structure = &records->structures.data[conflict->structure];
+  printf("Conflict: structure %" PRId64 " was built by ", structure->context);
+  print_year(structure->latest.value);
+  for (size_t i = 0; i < conflict->too_late.size; i++) {
+    print_limit(records, i ? " and" : ", but it seals", &conflict->too_late.data[i].limit);
+  }
+  printf("\n");
+  print_notes(records, &conflict->notes);
+}
+
 static void print_sequence(const harris_Records *records, const harris_Sequence *sequence) {
+  // A sequence with conflicts can still be drawn, but this program would have them settled first.
+  for (size_t i = 0; i < sequence->conflicts.size; i++) print_conflict(records, &sequence->conflicts.data[i]);
+  if (sequence->conflicts.size > 0) return;
+
   const harris_Deposit *deposits = sequence->deposits.data;
   for (size_t i = 0; i < sequence->deposits.size; i++) {
     printf("Level %" PRId64 ": ", deposits[i].level);
@@ -143,6 +158,9 @@ int main(void) {
     .structures = {structures, COUNT(structures)},
   };
   report("The trench as it was recorded", &records);
+
+  finds[3].is_intrusive = false;
+  report("If nobody had noticed the burrow", &records);
 
   notes[9].object = PIT;
   report("If note 9 had the wrong number", &records);

@@ -13,6 +13,10 @@ Draw 1004=1005 over 1006, for note 6: 1004 lies above 1006
 Draw 1004=1005 over 1007, for note 7: 1007 lies below 1005
 Draw 1006 over 1008, for note 8: 1006 lies above 1008
 Draw 1007 over 1008, for note 9: 1007 lies above 1008
+== If nobody had noticed the burrow
+Conflict: structure 1004 was built by AD 138, but it seals AD 1600 (find 3 in 1007)
+  note 5: 1004 is the same as 1005
+  note 7: 1007 lies below 1005
 == If note 9 had the wrong number
 These notes form a loop:
   note 3: 1003 cuts 1004

@@ -34,6 +34,26 @@ static void a_sequence_can_be_read_and_freed(void) {
   harris_drop_Sequence(&result.ok);
 }
 
+static void dates_and_conflicts_can_be_read_and_freed(void) {
+  harris_Find finds[] = {{.context = 7, .earliest = 900, .is_intrusive = true}, {.context = 0, .earliest = 330}};
+  harris_Structure floor = {.context = INT64_MAX, .latest = {.is_some = true, .value = -27}};
+  harris_Records records = site;
+  records.finds = (harris_FindSlice){finds, COUNT(finds)};
+  records.structures = (harris_StructureSlice){&floor, 1};
+
+  harris_SequenceOrProblem result = harris_build_sequence(&records);
+  assert(result.kind == harris_SequenceOrProblem_ok && result.ok.conflicts.size == 1);
+
+  const harris_Deposit *bottom = &result.ok.deposits.data[2];
+  assert(!bottom->not_before.is_some && bottom->not_after.is_some && bottom->not_after.value.year == -27);
+  assert(bottom->not_after.value.source.kind == harris_Source_structure);
+
+  const harris_Conflict *conflict = &result.ok.conflicts.data[0];
+  assert(conflict->too_late.size == 1 && conflict->too_late.data[0].limit.source.find == 1);
+  assert(conflict->notes.size == 2 && conflict->notes.data[0] == 1 && conflict->notes.data[1] == 2);
+  harris_drop_Sequence(&result.ok);
+}
+
 static void loops_can_be_read_and_freed(void) {
   harris_Note circular[] = {notes[1], notes[2], {.subject = 0, .relation = harris_Relation_cuts, .object = INT64_MAX}};
   harris_Records records = site;
@@ -84,6 +104,7 @@ static void threads_can_share_records(void) {
 
 int main(void) {
   a_sequence_can_be_read_and_freed();
+  dates_and_conflicts_can_be_read_and_freed();
   loops_can_be_read_and_freed();
   empty_records_may_have_null_pointers();
   a_relation_that_does_not_exist_stops_the_call();

@@ -1,0 +1,52 @@
+// Why a sequence has conflicts exactly when some deposit's range is impossible.
+part of harris
+
+proof fn conflicts_match_ranges(sequence: Sequence, records: Records) {
+  require sequence.merges_as_noted(records)
+  require sequence.names_true_sources(records) and sequence.respects_every_date(records)
+  require sequence.lists_all_that_is_too_late(records) and sequence.has_only_true_conflicts(records)
+  claim sequence.conflicts.is_empty() == sequence.has_only_possible_ranges()
+
+  if sequence.conflicts.first() is some(conflict) {
+    too_late_spoils_a_range(sequence, records, conflict.too_late[0])
+  } else {
+    prove every at in 0..sequence.deposits.size { sequence.deposits[at].has_possible_range() } by {
+      range_is_possible(sequence, records, at)
+    }
+  }
+}
+
+proof fn too_late_spoils_a_range(sequence: Sequence, records: Records, item: Evidence) {
+  require sequence.respects_every_date(records)
+  require item.is_in(records, :earliest) and sequence.is_too_late(item)
+  claim not sequence.has_only_possible_ranges()
+
+  home = sequence.deposit_of[item.context]
+  prove sequence.is_in_or_beneath(item.context, home)
+  prove not sequence.deposits[home].has_possible_range()
+}
+
+// The structure behind a deposit's latest year also seals the source of its earliest year.
+proof fn range_is_possible(sequence: Sequence, records: Records, at: Size) {
+  require sequence.merges_as_noted(records) and at < sequence.deposits.size
+  require sequence.names_true_sources(records) and sequence.respects_every_date(records)
+  require sequence.lists_all_that_is_too_late(records) and sequence.conflicts.is_empty()
+  claim sequence.deposits[at].has_possible_range()
+
+  deposit = sequence.deposits[at]
+  if deposit.not_before is some(first)
+      and deposit.not_after is some(last)
+      and last.source is :structure(sealing) {
+    context = match first.source {
+      :find(i) => records.finds[i].context
+      :structure(i) => records.structures[i].context
+    }
+
+    item = Evidence { context, limit: first }
+    sealed_by = records.structures[sealing].context
+    home = sequence.deposit_of[context]
+    reaches_on(sequence.links, sequence.deposit_of[sealed_by], at, home)
+    prove sequence.is_in_or_above(sealed_by, home)
+    prove item.is_in(records, :earliest) and not sequence.is_too_late(item)
+  }
+}
