@@ -17,3 +17,6 @@ diff -u hosts/c/demo.txt dist/demo.txt
 
 compile tests -fsanitize=address,undefined -fno-sanitize-recover=all
 dist/tests
+
+compile large
+dist/large 10000

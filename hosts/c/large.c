@@ -1,0 +1,144 @@
+// Times the library on large sites of awkward shapes, and checks the size of each answer.
+// Its argument is the number of contexts.
+#undef NDEBUG
+#include <assert.h>
+#include <stdio.h>
+#include <stdlib.h>
+#include <time.h>
+
+#include "harris.h"
+
+enum { WIDTH = 20, NOTES_PER_CONTEXT = 8 };
+
+static size_t count, note_count, find_count, structure_count;
+static int64_t *contexts;
+static harris_Note *notes;
+static harris_Find *finds;
+static harris_Structure *structures;
+static harris_Heap heap;
+static harris_SequenceOrProblem result;
+
+static size_t random_below(size_t limit) {
+  static uint64_t state = 1;
+  state = state * 6364136223846793005u + 1442695040888963407u;
+  return (state >> 33) % limit;
+}
+
+static void note(size_t subject, harris_Relation relation, size_t object) {
+  assert(note_count < count * NOTES_PER_CONTEXT);
+  notes[note_count++] = (harris_Note){.subject = subject, .relation = relation, .object = object};
+}
+
+static void above(size_t upper, size_t lower) { note(upper, harris_Relation_above, lower); }
+
+static void one_deep_stack(void) {
+  for (size_t i = 0; i + 1 < count; i++) above(i, i + 1);
+}
+
+// Rows of WIDTH contexts. Each lies on two of the next row, and on one that's further down.
+static void interleaved_rows(void) {
+  for (size_t i = 0; i + WIDTH < count; i++) {
+    size_t next_row = (i / WIDTH + 1) * WIDTH;
+    above(i, i + WIDTH);
+    above(i, next_row + (i + 1) % WIDTH);
+    if (i + 3 * WIDTH < count) above(i, i + 3 * WIDTH);
+  }
+}
+
+// Passes the records to the library, and then empties them for the next site.
+static void run(const char *name, int expected_kind) {
+  harris_free_heap(&heap);
+  heap = (harris_Heap){0};
+  harris_Records records = {
+    .contexts = {contexts, count},
+    .notes = {notes, note_count},
+    .finds = {finds, find_count},
+    .structures = {structures, structure_count},
+  };
+
+  clock_t start = clock();
+  assert(harris_try_build_sequence(&heap, &records, &result) == harris_RETURNED);
+  printf("%-36s %8zu notes %8.0f ms\n", name, note_count, 1000.0 * (clock() - start) / CLOCKS_PER_SEC);
+  fflush(stdout);
+  assert(result.kind == expected_kind);
+  note_count = find_count = structure_count = 0;
+}
+
+static const harris_Sequence *sequence(const char *name) {
+  run(name, harris_SequenceOrProblem_ok);
+  return &result.ok;
+}
+
+static const harris_LoopList *loops(const char *name) {
+  run(name, harris_SequenceOrProblem_failed);
+  assert(result.failed.kind == harris_Problem_circular);
+  return &result.failed.circular;
+}
+
+static void date_structure(size_t context, int64_t latest) {
+  structures[structure_count++] = (harris_Structure){.context = context, .latest = {.is_some = true, .value = latest}};
+}
+
+static void put_a_coin_in_each(void) {
+  for (size_t i = 0; i < count; i++) finds[find_count++] = (harris_Find){.context = i, .earliest = count - i};
+}
+
+static void sites_with_a_sequence(void) {
+  interleaved_rows();
+  put_a_coin_in_each();
+  for (size_t i = 0; i < count; i += 7) date_structure(i, count - i);
+  const harris_Sequence *dated = sequence("rows, with dates");
+  assert(dated->links.size == 2 * (count - WIDTH) && dated->conflicts.size == 0);
+
+  one_deep_stack();
+  for (size_t i = 0; i + 1 < count; i++) above(i, count - 1);
+  assert(sequence("a stack, each noted over the base")->links.size == count - 1);
+
+  for (size_t i = 1; i < count; i++) note(i, harris_Relation_same_as, random_below(i));
+  assert(sequence("all the same deposit")->deposits.size == 1);
+
+  one_deep_stack();
+  put_a_coin_in_each();
+  date_structure(0, 0);
+  assert(sequence("every coin under one wrong date")->conflicts.data[0].too_late.size == count);
+
+  one_deep_stack();
+  put_a_coin_in_each();
+  for (size_t i = 0; i < count; i++) date_structure(i, -(int64_t)i);
+  assert(sequence("every date wrong")->conflicts.size == count);
+}
+
+static void circular_sites(void) {
+  one_deep_stack();
+  above(count - 1, 0);
+  assert(loops("one loop through everything")->data[0].notes.size == count);
+
+  interleaved_rows();
+  above(count - 1, 0);
+  assert(loops("rows, with the base over the top")->size == 1);
+
+  interleaved_rows();
+  for (size_t i = 0; i < 100; i++) above(count / 2 + random_below(count / 2), random_below(count / 4));
+  assert(loops("rows, with 100 wild notes")->size <= 100);
+
+  interleaved_rows();
+  for (size_t i = 0; i + WIDTH < count; i++) above(i + WIDTH, i);
+  assert(loops("rows, each with a reversed note")->size <= count - WIDTH);
+
+  for (size_t i = 0; i < 3 * count; i++) above(random_below(count), random_below(count));
+  assert(loops("notes at random")->size > 0);
+}
+
+int main(int argc, char **argv) {
+  count = argc > 1 ? strtoul(argv[1], NULL, 10) : 10000;
+  assert(count >= 1000 && count % WIDTH == 0);
+  contexts = calloc(count, sizeof *contexts);
+  notes = calloc(count * NOTES_PER_CONTEXT, sizeof *notes);
+  finds = calloc(count, sizeof *finds);
+  structures = calloc(count, sizeof *structures);
+  assert(contexts && notes && finds && structures);
+  for (size_t i = 0; i < count; i++) contexts[i] = i;
+
+  sites_with_a_sequence();
+  circular_sites();
+}
