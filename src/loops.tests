@@ -31,6 +31,11 @@ test "one wrong note is reported once, by its shortest loop" {
   expect loop_notes(long_way + [above(1, 6), above(6, 5), above(5, 1)]) == [[4, 5, 6]]
 }
 
+test "notes that flatly contradict each other are paired, before either goes in a longer loop" {
+  notes = [above(1, 2), above(2, 3), above(3, 1), above(1, 3), above(2, 1)]
+  expect loop_notes(notes) == [[0, 4], [2, 3]]
+}
+
 test "the check refuses notes that aren't a loop" {
   notes = [above(1, 2), above(2, 1), same(1, 2), same(2, 1)]
   expect Loop { notes: [0, 1], contexts: [1, 2] }.is_in(notes)

@@ -45,22 +45,23 @@ pub fn Trails.of(records: Records) -> Trails {
 // Returns working memory for searches. Reusing it lets each cost only as much as it visits.
 pub fn Trails.new_search(self) -> Search { Search.new(@network.graph.node_count) }
 
-// Returns the shortest trail between two contexts, if there's one of at most `max_steps`.
-pub fn Trails.shortest(
+// Returns the cheapest trail between two contexts, if one costs no more than `max_cost`. A step
+// whose cost is none can't be taken.
+pub fn Trails.cheapest(
   self,
   edit search: Search,
   from: Size,
   to: Size,
-  max_steps: Int,
-  may_take: fn(Step) -> Bool,
+  max_cost: Int,
+  cost_of: fn(Step) -> u32?,
 ) -> List<Step>? {
   start_at(edit search, from)
-  while search.next() is some((at, distance)) and distance <= max_steps {
-    if search.paths.path(to) is some(path) {
-      return if path.cost <= max_steps { path.edges.map(edge => @steps[edge]) } else { none }
+  while search.next() is some((at, cost)) and cost <= max_cost {
+    if at == to {
+      return (try search.paths.path(to)).edges.map(edge => @steps[edge])
     }
 
-    @step_from(edit search, at, may_take)
+    if cost < max_cost { @step_from(edit search, at, cost_of) }
   }
 
   none
@@ -76,7 +77,9 @@ pub fn Trails.notes_to_all(
   may_take: fn(Step) -> Bool,
 ) -> List<Size> {
   start_at(edit search, @position_of[from])
-  while search.next() is some((at, _)) { @step_from(edit search, at, may_take) }
+  while search.next() is some((at, _)) {
+    @step_from(edit search, at, step => if may_take(step) { 1 } else { none })
+  }
 
   var notes = List<Size>(), joined = Set.of([@position_of[from]])
   for goal in goals {
@@ -99,10 +102,10 @@ fn start_at(edit search: Search, from: Size) {
   search.start([graph.Step { to: from, cost: 0 }])
 }
 
-fn Trails.step_from(self, edit search: Search, at: Size, may_take: fn(Step) -> Bool) {
+fn Trails.step_from(self, edit search: Search, at: Size, cost_of: fn(Step) -> u32?) {
   for edge in @network.out_edges(at) {
     step = @steps[edge]
-    if may_take(step) { _ = search.relax(graph.Step { to: step.to, cost: 1, edge }) }
+    if cost_of(step) is some(cost) { _ = search.relax(graph.Step { to: step.to, cost, edge }) }
   }
 }
 

@@ -239,3 +239,31 @@ test "any notes at all agree with the model" (written: List<(Few, Relation, Few)
   notes = written.map(((subject, relation, object)) => Note { subject, relation, object })
   expect_agreement(Dig { contexts: [3, 1, 4, 0, 2], notes }.records())
 }
+
+// The fewest notes that lead from one context to another.
+fn distance(notes: [Note], from: Context, to: Context) -> Int? {
+  var reached = Set.of([from])
+  for count in 0..=notes.size {
+    if reached.has(to) { return count }
+    reached.extend(notes.flat_map(steps).filter(step => reached.has(step.0)).map(step => step.1))
+  }
+
+  none
+}
+
+test "one wrong note about order is reported once, in the shortest loop that there is" {
+  var circular_count = 0
+  for seed in 0..600 {
+    var dig = random_dig(u64(seed), 24, 0)
+    (subject, object) = (dig.contexts[0], dig.contexts[1])
+    way_back = distance(dig.notes, object, subject) else continue
+    wrong = seed % (dig.notes.size + 1)
+    dig.notes.insert(wrong, Note { subject, relation: :above, object })
+    expect build_sequence(dig.records()) fails :circular([only])
+      and only.notes.has(wrong)
+      and only.notes.size == way_back + 1
+    circular_count += 1
+  }
+
+  expect circular_count > 50
+}

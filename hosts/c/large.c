@@ -123,7 +123,7 @@ static void circular_sites(void) {
 
   interleaved_rows();
   for (size_t i = 0; i + WIDTH < count; i++) above(i + WIDTH, i);
-  assert(loops("rows, each with a reversed note")->size <= count - WIDTH);
+  assert(loops("rows, each with a reversed note")->size == count - WIDTH);
 
   for (size_t i = 0; i < 3 * count; i++) above(random_below(count), random_below(count));
   assert(loops("notes at random")->size > 0);
