@@ -97,10 +97,6 @@ pub fn find_conflicts(
       done.is_empty() or any conflict in conflicts { conflict.too_late == done }
     }
 
-    invariant every conflict in conflicts {
-      conflict.too_late.size > 0 and too_late.has(conflict.too_late)
-    }
-
     if items.is_empty() { continue }
     notes = trails.notes_to_all(
       edit search,

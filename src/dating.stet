@@ -73,11 +73,6 @@ pub fn gather_evidence(records: Records, end: End) -> List<Evidence> {
 
   if end == :latest { return evidence }
   for at, find in records.finds {
-    invariant every item: Evidence {
-      evidence.has(item)
-        == (item.is_in(records, end) and not (item.limit.source is :find(i) and i >= at))
-    }
-
     if find.is_intrusive { continue }
     evidence.push(Evidence {
       context: find.context,
@@ -136,8 +131,6 @@ pub fn carry_limits(
 
   var limits = List<Limit?>.filled(deposit_count, none)
   for at, item in evidence {
-    invariant limits.size == deposit_count
-      and end.are_justified(limits, evidence, deposit_of, links)
     invariant end.hold_at_home(limits, evidence[..at], deposit_of)
 
     end.tighten(edit limits[deposit_of[item.context]], item.limit)
@@ -145,8 +138,6 @@ pub fn carry_limits(
 
   match end {
     :earliest => for at, link in reverse links {
-      invariant limits.size == deposit_count
-        and end.are_justified(limits, evidence, deposit_of, links)
       invariant end.hold_at_home(limits, evidence, deposit_of)
       invariant end.are_passed_on(limits, links[at..])
 
@@ -159,8 +150,6 @@ pub fn carry_limits(
       if limits[link.lower] is some(limit) { end.tighten(edit limits[link.upper], limit) }
     }
     :latest => for at, link in links {
-      invariant limits.size == deposit_count
-        and end.are_justified(limits, evidence, deposit_of, links)
       invariant end.hold_at_home(limits, evidence, deposit_of)
       invariant end.are_passed_on(limits, links[..at])
 

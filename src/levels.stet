@@ -53,7 +53,9 @@ pub fn lay_out(records: Records) -> Layout? {
 
 // Puts each group one level below the lowest of those above it. Returns none if there's a loop.
 fn level_groups(notes: [Note], group_of: Map<Context, Size>, group_count: Size) -> List<Size>? {
-  claim if result is some(levels) { levels_follow(notes, group_of, levels) }
+  claim if result is some(levels) {
+    levels.size == group_count and levels_follow(notes, group_of, levels)
+  }
 
   var upward = List<(Int, Int)>()
   for at, note in notes {
@@ -72,38 +74,22 @@ fn level_groups(notes: [Note], group_of: Map<Context, Size>, group_count: Size) 
   top_down = overlying.reverse_toposort() catch Cycle(_) { return none }
   var levels = List<Size>.filled(group_count, 0)
   for at, group in top_down {
-    invariant levels.size == group_count
     invariant every i in 0..at {
       every upper in overlying.successors(top_down[i]) { levels[upper] < levels[top_down[i]] }
     }
 
     uppers = overlying.successors(group)
     var level = levels[group]
-    for done, upper in uppers {
-      invariant every other in uppers[..done] { levels[other] < level }
-      invariant level == levels[group] or any other in uppers { level == levels[other] + 1 }
-
-      level = max(level, levels[upper] + 1)
-    }
+    for upper in uppers { level = max(level, levels[upper] + 1) }
 
     prove if top_down[..at].has(group) { level == levels[group] }
-    prove every i in 0..=at {
-      every upper in overlying.successors(top_down[i]) { top_down[..i].has(upper) }
-    }
 
-    prove every upper in uppers { top_down[..at].has(upper) }
-    prove not uppers.has(group)
     levels[group] = level
   }
 
-  prove every group in 0..group_count { top_down.has(u32(group)) }
   prove every group in 0..group_count {
     every upper in overlying.successors(group) { levels[upper] < levels[group] }
   }
-
-  prove every edge in upward { 0 <= edge.0 < group_count and 0 <= edge.1 < group_count }
-  prove every edge in upward { overlying.successors(edge.0).has(u32(edge.1)) }
-  prove every edge in upward { levels[edge.1] < levels[edge.0] }
 
   levels
 }

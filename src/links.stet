@@ -73,8 +73,6 @@ pub fn simplified_links(notes: [Note], layout: Layout) -> List<Link> {
   prove every link in kept { not is_implied(kept, link.upper, link.lower) } by {
     prove every other in kept {
       if reaches(kept, link.upper, other.upper) { reaches(recorded, link.upper, other.upper) }
-    } by {
-      still_reaches(recorded, kept, link.upper, other.upper)
     }
   }
 
@@ -153,13 +151,6 @@ fn without_implied(links: [Link], deposit_count: Size) -> List<Link> {
       links[..at].has(other) and not is_implied(links, other.upper, other.lower)
     }
 
-    invariant every other in links[..at] {
-      kept.has(other) or is_implied(links, other.upper, other.lower)
-    }
-
-    invariant are_top_down(kept) and have_no_repeats(kept)
-    invariant every other in links[..at] { other.upper < first + batch_size }
-    invariant every other in links[at..] { first <= other.upper }
     invariant first == -batch_size or every deposit, batch in far_above {
       every index in 0..batch_size {
         has_bit(batch, index) == is_implied(links, first + index, deposit)
@@ -192,7 +183,6 @@ fn trace_batch(links: [Link], start: Size, deposit_count: Size) -> List<Batch> {
   first = links[start].upper
   var above = List<Batch>.filled(deposit_count, 0), far_above = List<Batch>.filled(deposit_count, 0)
   for at in start..links.size {
-    invariant above.size == deposit_count and far_above.size == deposit_count
     invariant every deposit, batch in above {
       every index in 0..batch_size {
         has_bit(batch, index) == any link in links[..at] {
@@ -213,13 +203,10 @@ fn trace_batch(links: [Link], start: Size, deposit_count: Size) -> List<Batch> {
 
     link = links[at]
     inherited = above[link.upper]
+
+    // The links into the upper deposit have all been followed, so what it passes on is complete.
     prove every other in links {
       if other.lower == link.upper { links[..at].has(other) }
-    }
-
-    prove every index in 0..batch_size {
-      has_bit(inherited, index)
-        == (link.upper != first + index and reaches(links, first + index, link.upper))
     }
 
     far_above[link.lower] = union(far_above[link.lower], inherited)

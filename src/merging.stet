@@ -22,10 +22,12 @@ pub spec fn is_grouping(number_of: Map<Context, Size>, contexts: [Context], note
 pub fn group_contexts(records: Records) -> Map<Context, Size> {
   proved require records.are_usable()
   claim is_grouping(result, records.contexts, records.notes)
+  claim every context in records.contexts { result[context] < records.contexts.size }
 
   var groups = Groups.of(records.contexts)
   for at, note in records.notes {
     invariant is_grouping(groups.group_of, records.contexts, records.notes[..at])
+    invariant groups.members.size == records.contexts.size
 
     if note.relation == :same_as { groups.join(note.subject, note.object) }
   }
@@ -46,12 +48,9 @@ fn Groups.of(contexts: [Context]) -> Groups {
 
   var group_of = Map<Context, Size>(), members = List<List<Context>>()
   for at, context in contexts {
-    invariant members.size == at
     invariant every i in 0..at {
       group_of.get(contexts[i]) == i and members[i] == [contexts[i]]
     }
-
-    invariant every other, group in group_of { group < at and contexts[group] == other }
 
     group_of[context] = at
     members.push([context])

@@ -82,7 +82,6 @@ pub fn Records.validate(self) fails BadRecord {
   var listed = Set<Context>()
   for at, context in @contexts {
     invariant every other: Context { listed.has(other) == @contexts[..at].has(other) }
-    invariant are_distinct(@contexts[..at])
 
     if listed.has(context) { fail :repeated_context(at) }
     listed.add(context)

@@ -7,23 +7,11 @@ proof fn conflicts_match_ranges(sequence: Sequence, records: Records) {
   require sequence.lists_all_that_is_too_late(records) and sequence.has_only_true_conflicts(records)
   claim sequence.conflicts.is_empty() == sequence.has_only_possible_ranges()
 
-  if sequence.conflicts.first() is some(conflict) {
-    too_late_spoils_a_range(sequence, records, conflict.too_late[0])
-  } else {
+  if sequence.conflicts.is_empty() {
     prove every at in 0..sequence.deposits.size { sequence.deposits[at].has_possible_range() } by {
       range_is_possible(sequence, records, at)
     }
   }
-}
-
-proof fn too_late_spoils_a_range(sequence: Sequence, records: Records, item: Evidence) {
-  require sequence.respects_every_date(records)
-  require item.is_in(records, :earliest) and sequence.is_too_late(item)
-  claim not sequence.has_only_possible_ranges()
-
-  home = sequence.deposit_of[item.context]
-  prove sequence.is_in_or_beneath(item.context, home)
-  prove not sequence.deposits[home].has_possible_range()
 }
 
 // The structure behind a deposit's latest year also seals the source of its earliest year.

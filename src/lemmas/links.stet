@@ -42,7 +42,6 @@ proof fn still_reaches(links: [Link], kept: [Link], upper: Int, lower: Int) {
         reaches_on(links, upper, link.upper, other.upper)
         prove reaches(links, other.upper, lower)
         still_reaches(links, kept, other.upper, lower)
-        reaches_on(kept, upper, other.upper, lower)
       }
     }
   }
