@@ -20,3 +20,19 @@ SPEC.md is silent on these. Each says what the library does for now.
 5. A find that we marked as intrusive is never used.
 6. A circular sequence is always reported, with notes of ours that really form the loop.
 7. Dates that can't both be right are always reported, and no others are.
+
+## Other rules
+- Years are only compared, so the caller chooses the calendar. The demo writes 44 BC as -44.
+- Both ends of a range are included, so a coin of 130 under a floor that was built by 130 is no conflict.
+- A structure's dates are those of its building, and not of its use.
+- An intrusive find is ignored entirely, so its context needn't be listed.
+- A context that's noted as the same as itself is harmless. One that's noted as above itself, or above
+  a context that's the same deposit, is a loop.
+- A deposit is one level below the lowest of those over it, so one with no notes is on level 0.
+- If several sources give the same limit, one in the deposit itself is named.
+- Something that's too late for several structures is listed once, under the one with the earliest
+  `latest` year. The others only appear in a conflict if it remains once that one is corrected.
+- Of loops that share a note, only one is reported, so correcting it can reveal another.
+- A bad record is reported before any loop.
+- The graph library that it uses holds 2^30 contexts and 2^30 notes, where "same as" counts twice.
+  More would stop the call.
