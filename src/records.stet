@@ -65,7 +65,9 @@ pub spec fn Records.are_usable(self) -> Bool {
     and (every note in @notes { @contexts.has(note.subject) and @contexts.has(note.object) })
     and (every find in @finds { find.is_intrusive or @contexts.has(find.context) })
     and (every structure in @structures { @contexts.has(structure.context) })
-    and (every structure in @structures { not structure.has_backward_dates() })
+    and (every structure in @structures {
+      if structure.earliest is some(first) and structure.latest is some(last) { first <= last }
+    })
 }
 
 pub spec fn are_distinct(contexts: [Context]) -> Bool {
