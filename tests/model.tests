@@ -42,6 +42,10 @@ fn Model.is_circular(self, notes: [Note]) -> Bool {
 }
 
 fn expect_order(records: Records, model: Model, sequence: Sequence) {
+  listed = records.contexts.sorted()
+  expect sequence.deposits.flat_map(deposit => deposit.contexts).sorted() == listed
+  expect sequence.deposit_of.keys().sorted() == listed
+
   drawn = Set.of(sequence.links.map(link => (link.upper, link.lower)))
   expect drawn.size == sequence.links.size
 
@@ -57,6 +61,26 @@ fn expect_order(records: Records, model: Model, sequence: Sequence) {
       is_next = model.is_over(b, a) and not over.any(between => model.is_over(b, between))
       expect drawn.has((sequence.deposit_of[b], at)) == is_next
     }
+  }
+}
+
+// The deposits come by level and then as they were listed, and the links by their two ends.
+fn expect_listing_order(records: Records, sequence: Sequence) {
+  places = sequence.deposits.map(deposit => {
+    first = records.contexts.find_where(context => deposit.contexts.has(context))
+    (deposit.level, first else panic("a deposit has no listed context"))
+  })
+
+  expect places.is_sorted()
+  expect sequence.links.map(link => (link.upper, link.lower)).is_sorted()
+}
+
+fn expect_first_notes(records: Records, sequence: Sequence) {
+  for link in sequence.links {
+    (upper, lower) = (sequence.deposits[link.upper], sequence.deposits[link.lower])
+    expect link.note == records.notes.find_where(note => {
+      steps(note).any(((from, to)) => upper.contexts.has(from) and lower.contexts.has(to))
+    })
   }
 }
 
@@ -94,12 +118,20 @@ fn expect_dates(records: Records, model: Model, sequence: Sequence) {
     deposit = sequence.deposits[sequence.deposit_of[context]]
     earliest = model.earliest_limits(records, context)
     expect deposit.not_before?.year == earliest.map(limit => limit.year).max()
-    if deposit.not_before is some(limit) { expect earliest.has(limit) }
+    if deposit.not_before is some(limit) { expect_source(records, model, context, limit, earliest) }
 
     latest = model.latest_limits(records, context)
     expect deposit.not_after?.year == latest.map(limit => limit.year).min()
-    if deposit.not_after is some(limit) { expect latest.has(limit) }
+    if deposit.not_after is some(limit) { expect_source(records, model, context, limit, latest) }
   }
+}
+
+// The source is one that applies, and in a tie it's in the deposit itself if any is.
+fn expect_source(records: Records, model: Model, context: Context, named: Limit, limits: [Limit]) {
+  expect limits.has(named)
+
+  own = limits.filter(limit => model.is_same(context, context_of(records, limit.source)))
+  if own.any(limit => limit.year == named.year) { expect own.has(named) }
 }
 
 fn context_of(records: Records, source: Source) -> Context {
@@ -119,14 +151,24 @@ fn expect_conflicts(records: Records, model: Model, sequence: Sequence) {
   listed = sequence.conflicts.flat_map(conflict => conflict.too_late.map(item => item.limit))
   expect Set.of(listed) == too_late and listed.size == too_late.size
 
+  structures = sequence.conflicts.map(conflict => conflict.structure)
+  expect Set.of(structures).size == structures.size
+
   for conflict in sequence.conflicts {
     structure = records.structures[conflict.structure]
     notes = conflict.notes.map(at => records.notes[at])
     goals = conflict.too_late.map(item => context_of(records, item.limit.source))
     expect conflict.too_late.all(item => structure.latest is some(year) and year < item.limit.year)
+    expect conflict.too_late.map(item => item.context) == goals
+
+    // No other structure over any of them has an earlier latest year.
+    for goal in goals {
+      expect structure.latest == model.latest_limits(records, goal).map(limit => limit.year).min()
+    }
 
     // The notes that are given are enough, and each leads to something that's too late.
     shown = Model.of(records.contexts.size, notes).at_or_over
+    expect Set.of(conflict.notes).size == notes.size
     expect goals.all(goal => shown[structure.context][goal])
     for note in notes {
       expect goals.any(goal => shown[note.subject][goal] and shown[note.object][goal])
@@ -165,6 +207,8 @@ fn expect_agreement(records: Records) {
 
   expect not model.is_circular(records.notes)
   expect_order(records, model, sequence)
+  expect_listing_order(records, sequence)
+  expect_first_notes(records, sequence)
   expect_dates(records, model, sequence)
   expect_conflicts(records, model, sequence)
 }
