@@ -1,13 +1,12 @@
 // Compares the library with a slow model that's written from SPEC.md, and shares none of its code.
-// The contexts here are numbered from 0, so that they can index the model's tables.
-import random
 import /harris { Sequence, build_sequence }
 import /src/dating { Limit, Source }
 import /src/loops { Loop }
-import /src/records { Context, Find, Note, Records, Relation, Structure }
+import /src/records { BadRecord, Context, Note, Records, Relation }
+import ./digs { Dig, random_dig }
 
-// For each pair of contexts, whether the notes put the first at or over the second.
-type Model { at_or_over: List<List<Bool>> }
+// For each context, those that the notes put at or under it.
+type Model { at_or_under: Map<Context, Set<Context>> }
 
 // The ways that a note can be followed without going upward.
 fn steps(note: Note) -> List<(Context, Context)> {
@@ -18,24 +17,28 @@ fn steps(note: Note) -> List<(Context, Context)> {
   }
 }
 
-fn Model.of(count: Size, notes: [Note]) -> Model {
-  var at_or_over = List.filled_by(count, a => List.filled_by(count, b => a == b))
-  for (a, b) in notes.flat_map(steps) { at_or_over[a][b] = true }
-  for via in 0..count {
-    for a in 0..count {
-      if not at_or_over[a][via] { continue }
-      for b in 0..count {
-        if at_or_over[via][b] { at_or_over[a][b] = true }
-      }
+fn Model.of(contexts: [Context], notes: [Note]) -> Model {
+  var at_or_under = Map.of(contexts, context => (context, Set.of([context])))
+  for (a, b) in notes.flat_map(steps) { at_or_under[a].add(b) }
+  for via in contexts {
+    further = copy at_or_under[via]
+    for a in contexts {
+      if at_or_under[a].has(via) { at_or_under[a].add_all(further) }
     }
   }
 
-  Model { at_or_over }
+  Model { at_or_under }
 }
 
-fn Model.is_same(self, a: Context, b: Context) -> Bool { @at_or_over[a][b] and @at_or_over[b][a] }
+fn Model.is_at_or_over(self, a: Context, b: Context) -> Bool { @at_or_under[a].has(b) }
 
-fn Model.is_over(self, a: Context, b: Context) -> Bool { @at_or_over[a][b] and not @is_same(a, b) }
+fn Model.is_same(self, a: Context, b: Context) -> Bool {
+  @is_at_or_over(a, b) and @is_at_or_over(b, a)
+}
+
+fn Model.is_over(self, a: Context, b: Context) -> Bool {
+  @is_at_or_over(a, b) and not @is_same(a, b)
+}
 
 fn Model.is_circular(self, notes: [Note]) -> Bool {
   notes.any(note => note.relation != :same_as and @is_same(note.subject, note.object))
@@ -88,13 +91,13 @@ fn expect_first_notes(records: Records, sequence: Sequence) {
 fn Model.earliest_limits(self, records: Records, context: Context) -> List<Limit> {
   var limits = List<Limit>()
   for at, find in records.finds {
-    if not find.is_intrusive and @at_or_over[context][find.context] {
+    if not find.is_intrusive and @is_at_or_over(context, find.context) {
       limits.push(Limit { year: find.earliest, source: :find(at) })
     }
   }
 
   for at, structure in records.structures {
-    if structure.earliest is some(year) and @at_or_over[context][structure.context] {
+    if structure.earliest is some(year) and @is_at_or_over(context, structure.context) {
       limits.push(Limit { year, source: :structure(at) })
     }
   }
@@ -105,7 +108,7 @@ fn Model.earliest_limits(self, records: Records, context: Context) -> List<Limit
 fn Model.latest_limits(self, records: Records, context: Context) -> List<Limit> {
   var limits = List<Limit>()
   for at, structure in records.structures {
-    if structure.latest is some(year) and @at_or_over[structure.context][context] {
+    if structure.latest is some(year) and @is_at_or_over(structure.context, context) {
       limits.push(Limit { year, source: :structure(at) })
     }
   }
@@ -167,11 +170,13 @@ fn expect_conflicts(records: Records, model: Model, sequence: Sequence) {
     }
 
     // The notes that are given are enough, and each leads to something that's too late.
-    shown = Model.of(records.contexts.size, notes).at_or_over
+    shown = Model.of(records.contexts, notes)
     expect Set.of(conflict.notes).size == notes.size
-    expect goals.all(goal => shown[structure.context][goal])
+    expect goals.all(goal => shown.is_at_or_over(structure.context, goal))
     for note in notes {
-      expect goals.any(goal => shown[note.subject][goal] and shown[note.object][goal])
+      expect goals.any(
+        goal => shown.is_at_or_over(note.subject, goal) and shown.is_at_or_over(note.object, goal)
+      )
     }
   }
 }
@@ -194,15 +199,50 @@ fn expect_loops(records: Records, loops: [Loop]) {
     if not reported.has(at) { rest.push(note) }
   }
 
-  expect not Model.of(records.contexts.size, rest).is_circular(rest)
+  expect not Model.of(records.contexts, rest).is_circular(rest)
 }
 
-fn expect_agreement(records: Records) {
-  model = Model.of(records.contexts.size, records.notes)
+// Every record that can't be used, in the order that they're passed.
+fn bad_records(records: Records) -> List<BadRecord> {
+  listed = records.contexts
+  var bad = List<BadRecord>()
+  for at, context in listed {
+    if listed[..at].has(context) { bad.push(:repeated_context(at)) }
+  }
+
+  for at, note in records.notes {
+    is_known = listed.has(note.subject) and listed.has(note.object)
+    if not is_known { bad.push(:unknown_context_in_note(at)) }
+  }
+
+  for at, find in records.finds {
+    if not (find.is_intrusive or listed.has(find.context)) {
+      bad.push(:unknown_context_in_find(at))
+    }
+  }
+
+  for at, structure in records.structures {
+    if not listed.has(structure.context) { bad.push(:unknown_context_in_structure(at)) }
+    if structure.earliest is some(first) and structure.latest is some(last) and first > last {
+      bad.push(:structure_ends_before_it_begins(at))
+    }
+  }
+
+  bad
+}
+
+// Returns the kind of answer, so that a test can see that its sites aren't all alike.
+fn expect_agreement(records: Records) -> ignorable Text {
+  if bad_records(records).first() is some(first) {
+    expect build_sequence(records) fails :bad_record(named) and named == first
+    return "{first}".cut('(').0
+  }
+
+  model = Model.of(records.contexts, records.notes)
   sequence = build_sequence(records) catch :circular(loops) {
     expect model.is_circular(records.notes)
     expect_loops(records, loops)
-    return
+    return if loops.size > 3 { "many loops" } else { "loops" }
   }
 
   expect not model.is_circular(records.notes)
@@ -211,69 +251,67 @@ fn expect_agreement(records: Records) {
   expect_first_notes(records, sequence)
   expect_dates(records, model, sequence)
   expect_conflicts(records, model, sequence)
-}
-
-type Dig {
-  contexts: List<Context>,
-  notes: List<Note> = [],
-  finds: List<Find> = [],
-  structures: List<Structure> = [],
-}
-
-fn Dig.records(self) -> Records {
-  Records { contexts: @contexts, notes: @notes, finds: @finds, structures: @structures }
-}
-
-// Gives each context a true depth, and writes notes that agree with those, apart from `mistakes`.
-fn random_dig(seed: u64, count: Size, mistakes: Size) -> Dig {
-  var rng = random.new(seed), dig = Dig { contexts: List.filled_by(count, at => at) }
-  rng.shuffle(edit dig.contexts)
-  depths = List.filled_by(count, _ => rng.below(count))
-  for _ in 0..rng.below(4 * count) {
-    subject = rng.below(count)
-    object = rng.below(count)
-    relations: List<Relation> = match (depths[subject] - depths[object]).sign() {
-      -1 => [:above, :cuts]
-      1 => [:below, :cut_by]
-      else => [:same_as]
-    }
-
-    dig.notes.push(Note { subject, relation: relations[rng.below(relations.size)], object })
-  }
-
-  for _ in 0..mistakes {
-    relation = Relation.all[rng.below(Relation.all.size)]
-    dig.notes.push(Note { subject: rng.below(count), relation, object: rng.below(count) })
-  }
-
-  // The years are few, and take no account of depth, so ties and conflicts are common.
-  for _ in 0..rng.below(count + 1) {
-    is_intrusive = rng.below(4) == 0
-    dig.finds.push(Find { context: rng.below(count), earliest: rng.below(9) - 4, is_intrusive })
-  }
-
-  for _ in 0..rng.below(count / 2 + 2) {
-    year = rng.below(9) - 4
-    dig.structures.push(Structure {
-      context: rng.below(count),
-      earliest: if rng.below(4) == 0 { none } else { year },
-      latest: if rng.below(4) == 0 { none } else { year + rng.below(5) },
-    })
-  }
-
-  rng.shuffle(edit dig.notes)
-  dig
+  if sequence.conflicts.is_empty() { "sound" } else { "conflicts" }
 }
 
 test "small sites agree with the model" {
+  var answers = Map<Text, Int>()
   for seed in 0..1500 {
-    expect_agreement(random_dig(u64(seed), 1 + seed % 11, seed % 4).records())
+    answers.increment(expect_agreement(random_dig(u64(seed), 1 + seed % 11, seed % 4).records()))
   }
+
+  expect ["sound", "conflicts", "loops"].all(kind => answers[kind] > 100)
 }
 
 test "sites of more than one batch agree with the model" {
   for seed in 0..12 {
     expect_agreement(random_dig(u64(seed), 100 + seed * 5, seed % 3).records())
+  }
+}
+
+test "sites of every size up to two batches agree with the model" {
+  count = each(12..=130)
+  deposit_size = each(1, 2, 6)
+  expect_agreement(random_dig(u64(count), count, 0, deposit_size).records())
+}
+
+test "sites with many mistakes agree with the model" {
+  set_time_limit(120s)
+  var answers = Map<Text, Int>()
+  for seed in 0..300 {
+    dig = random_dig(u64(seed), 6 + seed % 71, 4 + seed % 97, 1 + seed % 4)
+    answers.increment(expect_agreement(dig.records()))
+  }
+
+  expect answers["many loops"] > 150
+}
+
+test "sites with bad records agree with the model" {
+  var answers = Map<Text, Int>()
+  for seed in 0..1500 {
+    var dig = random_dig(u64(seed), 1 + seed % 13, seed % 2)
+    dig.add_slips(u64(seed), 1 + seed % 5)
+    answers.increment(expect_agreement(dig.records()))
+  }
+
+  kinds = [
+    "repeated_context",
+    "unknown_context_in_note",
+    "unknown_context_in_find",
+    "unknown_context_in_structure",
+    "structure_ends_before_it_begins",
+    "sound",
+  ]
+  expect kinds.all(kind => answers[kind] > 50)
+}
+
+type UpTo40 = Int where 0 <= it <= 40
+
+// The seeds above never change. With these, `stet test --for 5m` goes on finding new sites.
+test "a site from any seed agrees with the model" (seed: u64, size: UpTo40, mistakes: UpTo40) {
+  for deposit_size in [1, 4] {
+    expect_agreement(random_dig(seed, size + 1, 0, deposit_size).records())
+    expect_agreement(random_dig(seed, size + 1, mistakes, deposit_size).records())
   }
 }
 

@@ -1,0 +1,110 @@
+// Draws sites at random, for the tests against the model.
+import random { Rng }
+import /src/records { Context, Find, Note, Records, Relation, Structure }
+
+pub data Dig {
+  contexts: List<Context>,
+  notes: List<Note> = [],
+  finds: List<Find> = [],
+  structures: List<Structure> = [],
+}
+
+pub fn Dig.records(self) -> Records {
+  Records { contexts: @contexts, notes: @notes, finds: @finds, structures: @structures }
+}
+
+fn pick<T: Copy + Owned>(edit rng: Rng, items: [T]) -> T { items[rng.below(items.size)] }
+
+// Some numbers could be mistaken for positions, and some for each other if they lost their top
+// bits.
+fn random_number(edit rng: Rng, count: Size) -> Context {
+  small = rng.below(count + 1)
+  pick(edit rng, [
+    small,
+    -small,
+    1000 + small,
+    small << 32,
+    Int.min_value() + small,
+    Int.max_value() - small,
+  ])
+}
+
+// Gives each context a true depth, and writes notes that agree with those, apart from `mistakes`.
+// About `deposit_size` contexts share each depth.
+pub fn random_dig(seed: u64, count: Size, mistakes: Size, deposit_size: Size = 1) -> Dig {
+  var rng = random.new(seed), depth_of = Map<Context, Int>()
+  while depth_of.size < count {
+    context = random_number(edit rng, count)
+    depth_of[context] = rng.below(count.ceil_div(deposit_size))
+  }
+
+  contexts = depth_of.keys()
+  var dig = Dig { contexts }
+  for _ in 0..rng.below(4 * count) {
+    (subject, object) = (pick(edit rng, contexts), pick(edit rng, contexts))
+    relations: List<Relation> = match (depth_of[subject] - depth_of[object]).sign() {
+      -1 => [:above, :cuts]
+      1 => [:below, :cut_by]
+      else => [:same_as]
+    }
+
+    dig.notes.push(Note { subject, relation: pick(edit rng, relations), object })
+  }
+
+  for subject in contexts {
+    if rng.below(deposit_size) == 0 { continue }
+    object = pick(edit rng, contexts.filter(other => depth_of[other] == depth_of[subject]))
+    dig.notes.push(Note { subject, relation: :same_as, object })
+  }
+
+  for _ in 0..mistakes {
+    (subject, object) = (pick(edit rng, contexts), pick(edit rng, contexts))
+    dig.notes.push(Note { subject, relation: pick(edit rng, Relation.all), object })
+  }
+
+  rng.shuffle(edit dig.notes)
+  dig.add_dates(edit rng)
+  dig
+}
+
+// The years are few, and take no account of depth, so ties and conflicts are common.
+fn Dig.add_dates(edit self, edit rng: Rng) {
+  for _ in 0..rng.below(@contexts.size + 1) {
+    context = pick(edit rng, @contexts)
+    @finds.push(Find { context, earliest: rng.below(9) - 4, is_intrusive: rng.below(4) == 0 })
+  }
+
+  for _ in 0..rng.below(@contexts.size / 2 + 2) {
+    year = rng.below(9) - 4
+    @structures.push(Structure {
+      context: pick(edit rng, @contexts),
+      earliest: if rng.below(4) == 0 { none } else { year },
+      latest: if rng.below(4) == 0 { none } else { year + rng.below(5) },
+    })
+  }
+}
+
+// Adds records of any kind at any position. Most of them are bad, and the rest are near misses.
+pub fn Dig.add_slips(edit self, seed: u64, count: Size) {
+  var rng = random.new(seed)
+  for _ in 0..count {
+    numbers = [pick(edit rng, @contexts), random_number(edit rng, @contexts.size)]
+    context = pick(edit rng, numbers)
+    match rng.below(4) {
+      0 => @contexts.insert(rng.below(@contexts.size + 1), context)
+      1 => {
+        relation = pick(edit rng, Relation.all)
+        note = Note { subject: context, relation, object: pick(edit rng, numbers) }
+        @notes.insert(rng.below(@notes.size + 1), note)
+      }
+      2 => {
+        find = Find { context, earliest: 9, is_intrusive: rng.below(3) == 0 }
+        @finds.insert(rng.below(@finds.size + 1), find)
+      }
+      else => {
+        structure = Structure { context, earliest: 0, latest: -rng.below(2) }
+        @structures.insert(rng.below(@structures.size + 1), structure)
+      }
+    }
+  }
+}
