@@ -7,7 +7,7 @@ import ./src/levels { lay_out }
 import ./src/links { Link, have_no_repeats, is_implied, reaches, reaches_on, simplified_links }
 import ./src/loops { Loop, find_loops }
 import ./src/merging { is_grouping }
-import ./src/records { BadRecord, Context, Records }
+import ./src/records { BadRecord, Context, Records, are_distinct }
 
 // One box of the diagram.
 pub data Deposit {

@@ -1,7 +1,7 @@
 // Numbers the deposits from the top of the site down, and gives each its level.
 import graph { Cycle, Graph }
 import ./merging { group_contexts, is_grouping }
-import ./records { Context, Note, Records }
+import ./records { Context, Note, Records, are_distinct }
 
 // The deposits in order. `members` and `levels` have an item for each.
 pub data Layout { deposit_of: Map<Context, Size>, members: List<List<Context>>, levels: List<Size> }
@@ -18,6 +18,12 @@ pub spec fn Layout.is_consistent(self) -> Bool {
     and every j in 0..@levels.size {
       every i in 0..j { @levels[i] <= @levels[j] }
     }
+}
+
+// Whether the deposits have no context but these, and none twice.
+pub spec fn Layout.has_only(self, contexts: [Context]) -> Bool {
+  (every context, _ in @deposit_of { contexts.has(context) })
+    and every members in @members { are_distinct(members) }
 }
 
 // Whether each note's upper context is on an earlier level than its lower one.
@@ -38,6 +44,7 @@ pub fn lay_out(records: Records) -> Layout? {
   proved require records.are_usable()
   claim if result is some(layout) {
     layout.is_consistent()
+      and layout.has_only(records.contexts)
       and is_grouping(layout.deposit_of, records.contexts, records.notes)
       and levels_follow(records.notes, layout.deposit_of, layout.levels)
   }
@@ -106,7 +113,8 @@ fn number_deposits(top_down: [Context], group_of: Map<Context, Size>, levels: [S
     }
   }
 
-  claim result.is_consistent()
+  proved require are_distinct(top_down)
+  claim result.is_consistent() and result.has_only(top_down)
   claim every context in top_down {
     result.deposit_of.get(context) is some(deposit)
       and result.levels[deposit] == levels[group_of[context]]
@@ -123,6 +131,7 @@ fn number_deposits(top_down: [Context], group_of: Map<Context, Size>, levels: [S
   spec var groups = List<Size>()
   for at, context in top_down {
     invariant layout.is_consistent() and groups.size == layout.levels.size
+    invariant layout.has_only(top_down[..at])
     invariant every deposit, group in groups {
       deposit_of_group.get(group) == deposit
         and group < levels.size

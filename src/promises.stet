@@ -2,14 +2,16 @@
 // out.
 part of harris
 
-// Each context is in just one deposit, along with exactly those that the notes say are the same.
+// Each listed context is given once, in one deposit, along with exactly those that the notes say
+// are the same. No other context is given.
 spec fn Sequence.merges_as_noted(self, records: Records) -> Bool {
   is_grouping(@deposit_of, records.contexts, records.notes)
     and (every context, at in @deposit_of {
-      at < @deposits.size and @deposits[at].contexts.has(context)
+      records.contexts.has(context) and at < @deposits.size and @deposits[at].contexts.has(context)
     })
     and every at, deposit in @deposits {
       deposit.contexts.size > 0
+        and are_distinct(deposit.contexts)
         and every context in deposit.contexts { @deposit_of.get(context) == at }
     }
 }
