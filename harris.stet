@@ -52,6 +52,8 @@ export fn build_sequence(records: Records) -> Sequence fails Problem {
   claim if succeeds { result.respects_every_date(records) }
   claim if succeeds { result.lists_all_that_is_too_late(records) }
   claim if succeeds { result.has_only_true_conflicts(records) }
+  claim if succeeds { result.blames_earliest_structures(records) }
+  claim if succeeds { result.repeats_no_conflict() }
   claim if succeeds {
     result.conflicts.is_empty() == result.has_only_possible_ranges()
   }

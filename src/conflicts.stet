@@ -45,6 +45,20 @@ pub spec fn is_too_late(
     and limit.year < item.limit.year
 }
 
+// Whether this structure gives the latest year of a context's deposit.
+pub spec fn is_limited_by(
+  structure: Int,
+  context: Context,
+  deposit_of: Map<Context, Size>,
+  not_after: [Limit?],
+) -> Bool {
+  deposit_of.get(context) is some(home)
+    and home < not_after.size
+    and not_after[home] is some(limit)
+    and limit.source is :structure(source)
+    and source == structure
+}
+
 // Lists each piece of `earliest` that's too late, under the structure that limits its deposit.
 pub fn find_conflicts(
   records: Records,
@@ -52,6 +66,7 @@ pub fn find_conflicts(
   deposit_of: Map<Context, Size>,
   not_after: [Limit?],
 ) -> List<Conflict> {
+  proved require earliest.all_distinct(item => item.limit.source)
   claim every item in earliest {
     if is_too_late(item, deposit_of, not_after) {
       any conflict in result { conflict.too_late.has(item) }
@@ -60,10 +75,14 @@ pub fn find_conflicts(
 
   claim every conflict in result {
     conflict.too_late.size > 0 and every item in conflict.too_late {
-      earliest.has(item) and is_too_late(item, deposit_of, not_after)
+      earliest.has(item)
+        and is_too_late(item, deposit_of, not_after)
+        and is_limited_by(conflict.structure, item.context, deposit_of, not_after)
     }
   }
 
+  claim result.all_distinct(conflict => conflict.structure)
+  claim every conflict in result { conflict.too_late.all_distinct(item => item.limit.source) }
   claim every conflict in result { conflict.is_in(records) }
 
   var too_late = List<List<Evidence>>.filled(records.structures.size, [])
@@ -74,9 +93,12 @@ pub fn find_conflicts(
       }
     }
 
-    invariant every items in too_late {
+    invariant every items in too_late { items.all_distinct(other => other.limit.source) }
+    invariant every structure, items in too_late {
       every other in items {
-        earliest.has(other) and is_too_late(other, deposit_of, not_after)
+        earliest[..at].has(other)
+          and is_too_late(other, deposit_of, not_after)
+          and is_limited_by(structure, other.context, deposit_of, not_after)
       }
     }
 
@@ -93,6 +115,10 @@ pub fn find_conflicts(
   trails = Trails.of(records)
   var conflicts = List<Conflict>(), search = trails.new_search()
   for structure, items in too_late {
+    invariant every conflict in conflicts {
+      conflict.structure < structure and conflict.too_late == too_late[conflict.structure]
+    }
+
     invariant every done in too_late[..structure] {
       done.is_empty() or any conflict in conflicts { conflict.too_late == done }
     }

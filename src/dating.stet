@@ -39,6 +39,7 @@ pub spec fn Evidence.is_in(self, records: Records, end: End) -> Bool {
 // may have been old when it was buried.
 pub fn gather_evidence(records: Records, end: End) -> List<Evidence> {
   claim every item: Evidence { result.has(item) == item.is_in(records, end) }
+  claim result.all_distinct(item => item.limit.source)
   claim every at, structure in records.structures {
     if end.year_of(structure) is some(year) {
       result.has(Evidence {

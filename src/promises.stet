@@ -145,6 +145,37 @@ spec fn Sequence.has_only_true_conflicts(self, records: Records) -> Bool {
   }
 }
 
+// What's too late is listed under a structure that seals it, and no other that seals it has an
+// earlier latest year.
+spec fn Sequence.blames_earliest_structures(self, records: Records) -> Bool {
+  every conflict in @conflicts {
+    every item in conflict.too_late {
+      @deposit_of.get(item.context) is some(home)
+        and records.structures.get(conflict.structure) is some(blamed)
+        and blamed.latest is some(year)
+        and @is_in_or_above(blamed.context, home)
+        and every other in records.structures {
+          if other.latest is some(other_year) and @is_in_or_above(other.context, home) {
+            year <= other_year
+          }
+        }
+    }
+  }
+}
+
+// No structure has two conflicts, and no find or structure is listed twice as too late.
+spec fn Sequence.repeats_no_conflict(self) -> Bool {
+  @conflicts.all_distinct(conflict => conflict.structure)
+    and (every conflict in @conflicts { conflict.too_late.all_distinct(item => item.limit.source) })
+    and every conflict in @conflicts {
+      every other in @conflicts {
+        conflict.structure == other.structure or every item in conflict.too_late {
+          every other_item in other.too_late { item.limit.source != other_item.limit.source }
+        }
+      }
+    }
+}
+
 spec fn Sequence.has_only_possible_ranges(self) -> Bool {
   every deposit in @deposits { deposit.has_possible_range() }
 }
