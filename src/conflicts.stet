@@ -66,6 +66,7 @@ pub fn find_conflicts(
   deposit_of: Map<Context, Size>,
   not_after: [Limit?],
 ) -> List<Conflict> {
+  proved require records.are_usable()
   proved require earliest.all_distinct(item => item.limit.source)
   claim every item in earliest {
     if is_too_late(item, deposit_of, not_after) {

@@ -23,6 +23,7 @@ pub fn Loop.is_in(self, notes: [Note]) -> Bool {
 // Returns loops that have no note in common, and without whose notes there would be no loop.
 // Listing every loop would be no help, since one wrong note can close millions.
 pub fn find_loops(records: Records) -> List<Loop> {
+  proved require records.are_usable()
   claim every found in result { found.is_in(records.notes) }
 
   trails = Trails.of(records)

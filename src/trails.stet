@@ -17,17 +17,59 @@ pub fn leads(note: Note, from: Context, to: Context) -> Bool {
   }
 }
 
-// Every step that can be taken. The network's edges are numbered as `steps` is.
+// Whether the step's note does lead from the one context to the other.
+pub spec fn Step.is_in(self, records: Records) -> Bool {
+  @note < records.notes.size
+    and @from < records.contexts.size
+    and @to < records.contexts.size
+    and leads(records.notes[@note], records.contexts[@from], records.contexts[@to])
+}
+
+// Whether the steps lead from one context to the other, each beginning where the last one ended.
+pub spec fn is_trail(steps: [Step], from: Int, to: Int) -> Bool {
+  if steps.is_empty() { return from == to }
+  steps[0].from == from
+    and steps[steps.size - 1].to == to
+    and every at in 1..steps.size { steps[at - 1].to == steps[at].from }
+}
+
+// Every step that can be taken.
 pub type Trails {
+  pub readonly context_count: Size,
   pub readonly steps: List<Step>,
-  position_of: Map<Context, Size>,
+  pub readonly steps_from: List<List<Step>>,
+  pub readonly position_of: Map<Context, Size>,
   network: Network,
+}
+  claim @steps_from.size == @context_count
+  claim every step in @steps {
+    step.from < @context_count and step.to < @context_count and @steps_from[step.from].has(step)
+  }
+  claim every at, steps in @steps_from {
+    every step in steps { step.from == at and @steps.has(step) }
+  }
+
+// Whether these are all the steps that the notes allow, and no others.
+pub spec fn Trails.follow(self, records: Records) -> Bool {
+  @context_count == records.contexts.size
+    and (every at, context in records.contexts { @position_of.get(context) == at })
+    and every step: Step { @steps.has(step) == step.is_in(records) }
 }
 
 pub fn Trails.of(records: Records) -> Trails {
+  proved require records.are_usable()
+  claim result.follow(records)
+
   var position_of = Map<Context, Size>(), steps = List<Step>()
-  for at, context in records.contexts { position_of[context] = at }
+  for at, context in records.contexts {
+    invariant every i in 0..at { position_of.get(records.contexts[i]) == i }
+
+    position_of[context] = at
+  }
+
   for at, note in records.notes {
+    invariant every step: Step { steps.has(step) == (step.note < at and step.is_in(records)) }
+
     if note.order() is some(order) {
       steps.push(Step { note: at, from: position_of[order.upper], to: position_of[order.lower] })
     } else {
@@ -39,7 +81,49 @@ pub fn Trails.of(records: Records) -> Trails {
   edges: List<(Int, Int)> = steps.map(step => (step.from, step.to))
   network =
     Network.from_edges(records.contexts.size, edges) else panic("over 2^30 contexts or steps")
-  Trails { steps, position_of, network }
+  context_count = records.contexts.size
+  Trails {
+    context_count,
+    steps_from: group_by_start(steps, context_count),
+    steps,
+    position_of,
+    network,
+  }
+}
+
+fn group_by_start(steps: [Step], context_count: Size) -> List<List<Step>> {
+  proved require every step in steps { step.from < context_count }
+  claim result.size == context_count
+  claim every step in steps { result[step.from].has(step) }
+  claim every at, group in result {
+    every step in group { step.from == at and steps.has(step) }
+  }
+
+  var groups = List<List<Step>>.filled(context_count, [])
+  for step in steps { groups[step.from].push(step) }
+  groups
+}
+
+// Where a trail may go. It takes no note that's left out, and stays in the area that it starts in.
+pub data Bounds { is_left_out: List<Bool>, area_of: List<Int> }
+
+pub spec fn Bounds.cover(self, step: Step) -> Bool {
+  step.note < @is_left_out.size and step.from < @area_of.size and step.to < @area_of.size
+}
+
+pub spec fn Bounds.fit(self, trails: Trails) -> Bool {
+  every step in trails.steps { @cover(step) }
+}
+
+pub spec fn Bounds.allow(self, step: Step) -> Bool {
+  @cover(step) and not @is_left_out[step.note] and @area_of[step.from] == @area_of[step.to]
+}
+
+pub fn Bounds.is_open(self, step: Step) -> Bool {
+  proved require @cover(step)
+  claim result == @allow(step)
+
+  not @is_left_out[step.note] and @area_of[step.from] == @area_of[step.to]
 }
 
 // Returns working memory for searches. Reusing it lets each cost only as much as it visits.
