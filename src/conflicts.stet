@@ -1,7 +1,11 @@
 // Finds the dates that can't both be right, and the notes that set them against each other.
+part lemmas/conflicts
+
 import ./dating { Evidence, Limit }
-import ./records { Context, Records }
-import ./trails { Trails }
+import ./merging { is_grouping, noted_as_same, same_contexts_agree }
+import ./records { Context, Note, Records }
+import ./search { Search, branch_from, lead_to }
+import ./trails { Bounds, Step, Trails }
 
 // A dated structure seals something that's later than itself, so a date or a note is wrong, or a
 // find is intrusive. There's one for each structure, however many finds it disagrees with.
@@ -18,19 +22,32 @@ pub data Conflict {
 pub fn Conflict.is_in(self, records: Records) -> Bool {
   structure = records.structures.get(@structure) else return false
   latest = structure.latest else return false
-  var reached = Set.of([structure.context])
-  for at in @notes {
-    note = records.notes.get(at) else return false
-    if note.order() is some(order) {
-      if not reached.has(order.upper) { return false }
-    } else if not reached.has(note.subject) and not reached.has(note.object) {
-      return false
+  (every count, at in @notes {
+    records.notes.get(at) is some(note) and match note.order() {
+      some(order) => @has_reached(records, structure.context, count, order.upper)
+      none => @has_reached(records, structure.context, count, note.subject)
+        or @has_reached(records, structure.context, count, note.object)
     }
+  })
+    and @too_late.all(item => {
+      item.limit.year > latest
+        and @has_reached(records, structure.context, @notes.size, item.context)
+    })
+}
 
-    reached.extend([note.subject, note.object])
+// Whether a context is the one at the `top`, or is in one of the first `count` notes.
+fn Conflict.has_reached(
+  self,
+  records: Records,
+  top: Context,
+  count: Size,
+  context: Context,
+) -> Bool {
+  context == top or any at, position in @notes {
+    at < count
+      and records.notes.get(position) is some(note)
+      and (note.subject == context or note.object == context)
   }
-
-  @too_late.all(item => item.limit.year > latest and reached.has(item.context))
 }
 
 // Whether this is later than the deposit that it's in can be.
@@ -59,6 +76,41 @@ pub spec fn is_limited_by(
     and source == structure
 }
 
+// Whether each latest year is that of a structure, which is in its deposit or has had it handed
+// down.
+pub spec fn are_handed_down(
+  not_after: [Limit?],
+  records: Records,
+  deposit_of: Map<Context, Size>,
+) -> Bool {
+  is_grouping(deposit_of, records.contexts, records.notes)
+    and (every context in records.contexts { deposit_of[context] < not_after.size })
+    and every deposit, latest in not_after {
+      if latest is some(limit) {
+        limit.source is :structure(at)
+          and records.structures.get(at) is some(structure)
+          and structure.latest == limit.year
+          and (deposit_of.get(structure.context) == deposit
+            or any note in records.notes { hands_down(note, deposit, deposit_of, not_after) })
+      }
+    }
+}
+
+// Whether a note puts a deposit under an earlier one that has the very same limit.
+pub spec fn hands_down(
+  note: Note,
+  deposit: Int,
+  deposit_of: Map<Context, Size>,
+  not_after: [Limit?],
+) -> Bool {
+  note.order() is some(order)
+    and deposit_of.get(order.lower) is some(lower)
+    and deposit_of.get(order.upper) is some(upper)
+    and lower == deposit
+    and upper < lower < not_after.size
+    and not_after[upper] == not_after[lower]
+}
+
 // Lists each piece of `earliest` that's too late, under the structure that limits its deposit.
 pub fn find_conflicts(
   records: Records,
@@ -66,8 +118,11 @@ pub fn find_conflicts(
   deposit_of: Map<Context, Size>,
   not_after: [Limit?],
 ) -> List<Conflict> {
-  proved require records.are_usable()
+  proved require records.are_usable() and are_handed_down(not_after, records, deposit_of)
+  proved require every item in earliest { records.contexts.has(item.context) }
   proved require earliest.all_distinct(item => item.limit.source)
+  claim never panics except [Trails.of]
+  claim terminates
   claim every item in earliest {
     if is_too_late(item, deposit_of, not_after) {
       any conflict in result { conflict.too_late.has(item) }
@@ -112,31 +167,69 @@ pub fn find_conflicts(
 
   // A limit reaches a deposit by way of others that share it, so each search can keep to those, and
   // no context is visited twice.
-  limited_by = records.contexts.map(context => not_after[deposit_of[context]]?.source)
+  bounds = bounds_by_structure(records, deposit_of, not_after)
   trails = Trails.of(records)
-  var conflicts = List<Conflict>(), search = trails.new_search()
+  var conflicts = List<Conflict>(), search = Search.new(trails)
   for structure, items in too_late {
     invariant every conflict in conflicts {
       conflict.structure < structure and conflict.too_late == too_late[conflict.structure]
     }
 
+    invariant search.fits(trails) and every conflict in conflicts { conflict.is_in(records) }
     invariant every done in too_late[..structure] {
       done.is_empty() or any conflict in conflicts { conflict.too_late == done }
     }
 
     if items.is_empty() { continue }
-    notes = trails.notes_to_all(
-      edit search,
-      records.structures[structure].context,
-      items.map(item => item.context),
-      step => limited_by[step.to] == :structure(structure),
-    )
-    conflicts.push(Conflict { structure, too_late: items, notes })
-  }
+    search.explore(trails, bounds, trails.position_of[records.structures[structure].context])
+    goals = items.map(item => trails.position_of[item.context])
+    prove every goal in goals { search.reached(goal) } by {
+      search_reaches(goal, structure, search, trails, bounds, records, deposit_of, not_after)
+    }
 
-  if not conflicts.all(conflict => conflict.is_in(records)) {
-    panic("a conflict doesn't match its notes")
+    steps = search.trails_to_all(trails, bounds, goals)
+    conflict = Conflict { structure, too_late: items, notes: steps.map(step => step.note) }
+    proof branches_explain(conflict, steps, search.start, trails, records)
+    conflicts.push(conflict)
   }
 
   conflicts
+}
+
+// Makes an area of the contexts that each structure limits, and one more of those with no limit.
+fn bounds_by_structure(
+  records: Records,
+  deposit_of: Map<Context, Size>,
+  not_after: [Limit?],
+) -> Bounds {
+  proved require every context in records.contexts {
+    deposit_of.get(context) is some(home) and home < not_after.size
+  }
+
+  claim are_by_structure(result, records, deposit_of, not_after)
+
+  Bounds {
+    is_left_out: List.filled(records.notes.size, false),
+    area_of: records.contexts.map(context => area_under(not_after[deposit_of[context]])),
+  }
+}
+
+fn area_under(limit: Limit?) -> Int {
+  if limit is some(known) and known.source is :structure(at) { at } else { -1 }
+}
+
+spec fn are_by_structure(
+  bounds: Bounds,
+  records: Records,
+  deposit_of: Map<Context, Size>,
+  not_after: [Limit?],
+) -> Bool {
+  bounds.is_left_out.size == records.notes.size
+    and bounds.area_of.size == records.contexts.size
+    and (every is_left_out in bounds.is_left_out { not is_left_out })
+    and every at, context in records.contexts {
+      deposit_of.get(context) is some(home)
+        and home < not_after.size
+        and bounds.area_of[at] == area_under(not_after[home])
+    }
 }

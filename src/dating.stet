@@ -111,6 +111,22 @@ pub spec fn End.are_justified(
   }
 }
 
+// Whether each limit comes from its own deposit, or is the very one that a link leads down from.
+pub spec fn are_own_or_inherited(
+  limits: [Limit?],
+  evidence: [Evidence],
+  deposit_of: Map<Context, Size>,
+  links: [Link],
+) -> Bool {
+  every deposit, limit in limits {
+    limit is none
+      or (any item in evidence {
+        limit == item.limit and deposit_of.get(item.context) == deposit
+      })
+      or any link in links { link.lower == deposit and limits[link.upper] == limit }
+  }
+}
+
 // Returns each deposit's tightest limit at one end. In a tie, its own evidence is named.
 pub fn carry_limits(
   end: End,
@@ -122,6 +138,7 @@ pub fn carry_limits(
   proved require are_top_down(links) and every link in links { link.lower < deposit_count }
   claim result.size == deposit_count
   claim end.are_justified(result, evidence, deposit_of, links)
+  claim if end == :latest { are_own_or_inherited(result, evidence, deposit_of, links) }
   claim every item in evidence {
     deposit_of.get(item.context) is some(home)
       and home < deposit_count
@@ -133,6 +150,7 @@ pub fn carry_limits(
   var limits = List<Limit?>.filled(deposit_count, none)
   for at, item in evidence {
     invariant end.hold_at_home(limits, evidence[..at], deposit_of)
+    invariant are_own_or_inherited(limits, evidence, deposit_of, links[..0])
 
     end.tighten(edit limits[deposit_of[item.context]], item.limit)
   }
@@ -153,6 +171,7 @@ pub fn carry_limits(
     :latest => for at, link in links {
       invariant end.hold_at_home(limits, evidence, deposit_of)
       invariant end.are_passed_on(limits, links[..at])
+      invariant are_own_or_inherited(limits, evidence, deposit_of, links[..at])
 
       if limits[link.upper] is some(limit) { end.tighten(edit limits[link.lower], limit) }
     }

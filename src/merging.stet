@@ -1,4 +1,6 @@
 // Finds which contexts are the same deposit.
+part lemmas/merging
+
 import ./records { Context, Note, Records, are_distinct }
 
 // Whether the "same as" notes make two contexts one deposit, directly or by way of others.

@@ -166,3 +166,32 @@ pub fn Search.trail_to(
 
   backward.reversed()
 }
+
+// Returns the steps on the shortest trails to several contexts, each once and from the top.
+pub fn Search.trails_to_all(self, trails: Trails, bounds: Bounds, goals: [Size]) -> List<Step> {
+  proved require @is_sound(trails, bounds) and every goal in goals { @reached(goal) }
+  claim never panics
+  claim every step in result { trails.steps.has(step) }
+  claim branch_from(result, @start) and every goal in goals { lead_to(result, @start, goal) }
+
+  var steps = List<Step>(), joined = Set<Size>()
+  for done, goal in goals {
+    invariant branch_from(steps, @start) and every at in joined { lead_to(steps, @start, at) }
+    invariant every other in goals[..done] { lead_to(steps, @start, other) }
+
+    branch = @trail_to(trails, bounds, goal, joined)
+    for step in branch { joined.add(step.to) }
+    steps.extend(branch)
+  }
+
+  steps
+}
+
+// Whether each step begins at the start, or where an earlier one ended.
+pub spec fn branch_from(steps: [Step], start: Int) -> Bool {
+  every at, step in steps { lead_to(steps[..at], start, step.from) }
+}
+
+pub spec fn lead_to(steps: [Step], start: Int, goal: Int) -> Bool {
+  goal == start or any step in steps { step.to == goal }
+}

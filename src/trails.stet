@@ -151,36 +151,6 @@ pub fn Trails.cheapest(
   none
 }
 
-// Returns the notes on the shortest trails from one context to several, each once and from the top.
-// There has to be a trail to each.
-pub fn Trails.notes_to_all(
-  self,
-  edit search: Search,
-  from: Context,
-  goals: [Context],
-  may_take: fn(Step) -> Bool,
-) -> List<Size> {
-  start_at(edit search, @position_of[from])
-  while search.next() is some((at, _)) {
-    @step_from(edit search, at, step => if may_take(step) { 1 } else { none })
-  }
-
-  var notes = List<Size>(), joined = Set.of([@position_of[from]])
-  for goal in goals {
-    branch_start = notes.size
-    var at = @position_of[goal]
-    while joined.add(at) {
-      (_, edge) = search.paths.last_step(at) else panic("there's a trail to each goal")
-      notes.push(@steps[edge].note)
-      at = @steps[edge].from
-    }
-
-    notes[branch_start..].reverse()
-  }
-
-  notes
-}
-
 fn start_at(edit search: Search, from: Size) {
   // allow(slow-guard): the list that it checks has one item.
   search.start([graph.Step { to: from, cost: 0 }])
