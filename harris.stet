@@ -5,7 +5,7 @@ import ./src/conflicts { Conflict, find_conflicts }
 import ./src/dating { Evidence, Limit, carry_limits, gather_evidence }
 import ./src/levels { lay_out }
 import ./src/links { Link, have_no_repeats, is_implied, reaches, reaches_on, simplified_links }
-import ./src/loops { Loop, find_loops }
+import ./src/loops { Loop, find_loops, share_no_note }
 import ./src/merging { is_grouping }
 import ./src/records { BadRecord, Context, Records, are_distinct }
 
@@ -66,7 +66,10 @@ export fn build_sequence(records: Records) -> Sequence fails Problem {
     loops.size > 0 and every found in loops { found.is_in(records.notes) }
   }
 
+  claim if fails :circular(loops) { share_no_note(loops) }
+
   records.validate() catch bad { fail :bad_record(bad) }
+  if not records.are_few_enough() { panic("over 2^30 contexts or notes") }
   layout = lay_out(records) else {
     loops = find_loops(records)
     if loops.is_empty() { panic("circular notes have a loop") }

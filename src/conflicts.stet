@@ -118,10 +118,11 @@ pub fn find_conflicts(
   deposit_of: Map<Context, Size>,
   not_after: [Limit?],
 ) -> List<Conflict> {
-  proved require records.are_usable() and are_handed_down(not_after, records, deposit_of)
+  proved require records.are_usable() and records.are_few_enough()
+  proved require are_handed_down(not_after, records, deposit_of)
   proved require every item in earliest { records.contexts.has(item.context) }
   proved require earliest.all_distinct(item => item.limit.source)
-  claim never panics except [Trails.of]
+  claim never panics
   claim terminates
   claim every item in earliest {
     if is_too_late(item, deposit_of, not_after) {

@@ -1,7 +1,8 @@
 // Finds the notes that make a sequence circular.
-import graph { Components, Search }
-import ./records { Context, Note, Records }
-import ./trails { Step, Trails, leads }
+import graph
+import ./records { Context, Note, Records, max_count }
+import ./search { Search }
+import ./trails { Bounds, Step, Trails, is_trail, leads }
 
 // Notes that together put a context over itself, so at least one of them is wrong.
 pub data Loop {
@@ -20,61 +21,183 @@ pub fn Loop.is_in(self, notes: [Note]) -> Bool {
     and @notes.any(note => notes[note].relation != :same_as)
 }
 
+// Whether no note is in two of these loops.
+pub spec fn share_no_note(loops: [Loop]) -> Bool {
+  every j in 0..loops.size {
+    every i in 0..j {
+      every note in loops[i].notes { not loops[j].notes.has(note) }
+    }
+  }
+}
+
 // Returns loops that have no note in common, and without whose notes there would be no loop.
 // Listing every loop would be no help, since one wrong note can close millions.
 pub fn find_loops(records: Records) -> List<Loop> {
-  proved require records.are_usable()
+  proved require records.are_usable() and records.are_few_enough()
+  claim terminates
   claim every found in result { found.is_in(records.notes) }
+  claim share_no_note(result)
 
   trails = Trails.of(records)
-  orders = trails.steps.filter(step => records.notes[step.note].relation != :same_as)
-  is_used = List.filled(records.notes.size, false)
-  var finder = Finder { tangles: trails.tangles(is_used), is_used, search: trails.new_search() }
-  var loops = List<Loop>()
+  orders = about_order(trails.steps, records.notes)
+  var finder = Finder.new(trails, records.notes.size), loops = List<Loop>()
 
   // Two notes that flatly contradict each other are the easiest to check, so they're paired first.
   for step in orders {
-    if finder.may_be_in_loop(step) and finder.shortest_through(trails, step, 2) is some(steps) {
-      loops.push(finder.use_up(steps, records.contexts))
+    invariant finder.fits(trails) and are_used_up(loops, finder.bounds.is_left_out, records.notes)
+
+    if finder.bounds.is_open(step) and finder.shortest_through(trails, step, 1) is some(steps) {
+      use_up(steps, trails, records, edit finder.bounds, edit loops)
     }
   }
 
   for step in orders {
-    while finder.may_be_in_loop(step) {
-      if finder.shortest_through(trails, step, Int.max_value()) is some(first) {
-        steps = finder.shortened(trails, records.notes, first)
-        loops.push(finder.use_up(steps, records.contexts))
-      } else {
-        finder.tangles = trails.tangles(finder.is_used)
-      }
+    invariant finder.fits(trails) and are_used_up(loops, finder.bounds.is_left_out, records.notes)
+
+    while finder.next_loop(trails, records.notes, step) is some(steps) {
+      invariant finder.fits(trails) and are_used_up(loops, finder.bounds.is_left_out, records.notes)
+      decreases finder.bounds.is_left_out.count(is_used => not is_used)
+
+      use_up(steps, trails, records, edit finder.bounds, edit loops)
     }
   }
 
-  if not loops.all(found => found.is_in(records.notes)) { panic("a loop doesn't match its notes") }
   loops
 }
 
-// A loop stays inside one of the `tangles`. They come apart as notes are used, but are only worked
-// out again when they've led to a search that found nothing.
-type Finder { is_used: List<Bool>, tangles: Components, search: Search }
+// Leaves out the steps that only say two contexts are the same.
+fn about_order(steps: [Step], notes: [Note]) -> List<Step> {
+  proved require every step in steps { step.note < notes.size }
+  claim never panics
+  claim every step: Step {
+    result.has(step) == (steps.has(step) and notes[step.note].relation != :same_as)
+  }
 
-fn Finder.may_be_in_loop(self, step: Step) -> Bool { is_open(step, @is_used, @tangles) }
+  var orders = List<Step>()
+  for step in steps {
+    if notes[step.note].relation != :same_as { orders.push(step) }
+  }
 
-fn is_open(step: Step, is_used: [Bool], tangles: Components) -> Bool {
-  not is_used[step.note] and tangles.labels[step.from] == tangles.labels[step.to]
+  orders
 }
 
-fn Finder.use_up(edit self, steps: [Step], contexts: [Context]) -> Loop {
-  for step in steps { @is_used[step.note] = true }
-  Loop { notes: steps.map(step => step.note), contexts: steps.map(step => contexts[step.from]) }
+// Whether these are true loops that share no note, and their notes are the ones that are used.
+spec fn are_used_up(loops: [Loop], is_used: [Bool], notes: [Note]) -> Bool {
+  (every found in loops { found.is_in(notes) })
+    and share_no_note(loops)
+    and is_used.size == notes.size
+    and every note: Size {
+      (is_used.get(note) == true) == any found in loops { found.notes.has(note) }
+    }
 }
 
-// Returns the shortest loop that begins with `first`, if there's one of at most `max_steps`.
-fn Finder.shortest_through(edit self, trails: Trails, first: Step, max_steps: Int) -> List<Step>? {
-  var steps = try trails.cheapest(edit @search, first.to, first.from, max_steps - 1, step => {
-    if is_open(step, @is_used, @tangles) { 1 } else { none }
-  })
+// Whether the steps are all allowed, and come back to where they began.
+spec fn go_round(steps: [Step], trails: Trails, bounds: Bounds) -> Bool {
+  steps.size > 0
+    and is_trail(steps, steps[0].from, steps[0].from)
+    and every step in steps { trails.steps.has(step) and bounds.allow(step) }
+}
 
+// Reports a loop, and leaves its notes out of later searches.
+fn use_up(
+  steps: [Step],
+  trails: Trails,
+  records: Records,
+  edit bounds: Bounds,
+  edit loops: List<Loop>,
+) {
+  proved require trails.follow(records) and are_used_up(loops, bounds.is_left_out, records.notes)
+  proved require go_round(steps, trails, bounds)
+    and records.notes[steps[0].note].relation != :same_as
+  claim never panics
+  claim are_used_up(loops, bounds.is_left_out, records.notes) and bounds.are_within(old bounds)
+  claim bounds.is_left_out.count(is_used => not is_used)
+    < (old bounds).is_left_out.count(is_used => not is_used)
+
+  for at, step in steps {
+    invariant every note, is_used in bounds.is_left_out {
+      is_used == ((old bounds).is_left_out[note] or any other in steps[..at] { other.note == note })
+    }
+
+    invariant bounds.is_left_out.count(is_used => not is_used) + min(at, 1)
+      <= (old bounds).is_left_out.count(is_used => not is_used)
+
+    bounds.is_left_out[step.note] = true
+  }
+
+  found = Loop {
+    notes: steps.map(step => step.note),
+    contexts: steps.map(step => records.contexts[step.from]),
+  }
+
+  prove found.is_in(records.notes)
+  loops.push(found)
+}
+
+type Finder {
+  // It leaves out the notes that are used, and its areas are the tangles. Those come apart as notes
+  // are used, but are only worked out again when they've led to a search that found nothing.
+  bounds: Bounds,
+  search: Search,
+  weighted_search: graph.Search,
+}
+
+fn Finder.new(trails: Trails, note_count: Size) -> Finder {
+  proved require note_count <= max_count and every step in trails.steps { step.note < note_count }
+  claim result.fits(trails) and result.bounds.is_left_out.size == note_count
+  claim not result.bounds.is_left_out.has(true)
+
+  is_left_out = List.filled(note_count, false)
+  Finder {
+    bounds: Bounds { area_of: trails.tangles(is_left_out), is_left_out },
+    search: Search.new(trails),
+    weighted_search: graph.Search.new(trails.context_count),
+  }
+}
+
+spec fn Finder.fits(self, trails: Trails) -> Bool {
+  @bounds.fit(trails)
+    and @bounds.is_left_out.size <= max_count
+    and @search.fits(trails)
+    and @weighted_search.paths.node_count == trails.context_count
+}
+
+// If `step` is in a loop, returns that one, or a shorter one that has one of its notes.
+fn Finder.next_loop(edit self, trails: Trails, notes: [Note], step: Step) -> List<Step>? {
+  proved require @fits(trails) and @bounds.is_left_out.size == notes.size
+  proved require trails.steps.has(step) and notes[step.note].relation != :same_as
+  claim @fits(trails) and @bounds.is_left_out == old @bounds.is_left_out
+  claim if result is some(steps) {
+    go_round(steps, trails, @bounds) and notes[steps[0].note].relation != :same_as
+  }
+
+  if not @bounds.is_open(step) { return none }
+  first = @shortest_through(trails, step, Int.max_value()) else {
+    @bounds.area_of = trails.tangles(@bounds.is_left_out)
+    return none
+  }
+
+  @shortened(trails, notes, first)
+}
+
+// Returns the shortest loop that begins with `first`, if there's one with at most `max_more`
+// others.
+fn Finder.shortest_through(edit self, trails: Trails, first: Step, max_more: Int) -> List<Step>? {
+  proved require @fits(trails) and trails.steps.has(first)
+  claim never panics
+  claim @fits(trails) and @bounds == old @bounds
+  claim if result is some(steps) {
+    steps.size > 0
+      and steps[0] == first
+      and is_trail(steps, first.from, first.from)
+      and every step in steps {
+        step == first or (trails.steps.has(step) and @bounds.allow(step))
+      }
+  }
+
+  @search.explore(trails, @bounds, first.to, first.from, max_more)
+  if not @search.has_reached(first.from) { return none }
+  var steps = @search.trail_to(trails, @bounds, first.from)
   steps.insert(0, first)
   steps
 }
@@ -82,29 +205,56 @@ fn Finder.shortest_through(edit self, trails: Trails, first: Step, max_steps: In
 // The loop that's found first may reach the wrong note by a long way round, and someone will have
 // to check each note in it. So this looks for a shorter loop through each note that's suspect.
 fn Finder.shortened(edit self, trails: Trails, notes: [Note], steps: [Step]) -> List<Step> {
-  suspects = @suspects(trails, steps).filter(step => notes[step.note].relation != :same_as)
+  proved require @fits(trails) and @bounds.is_left_out.size == notes.size
+  proved require go_round(steps, trails, @bounds) and notes[steps[0].note].relation != :same_as
+  claim never panics
+  claim @fits(trails) and @bounds == old @bounds
+  claim go_round(result, trails, old @bounds) and notes[result[0].note].relation != :same_as
+
+  suspects = about_order(@suspects(trails, steps), notes)
 
   // A note that has been tried can't be in a shorter loop, so it's set aside. By going backward,
   // each search soon meets one of those, and doesn't go round the whole loop again.
   var best = copy steps
-  @is_used[steps[0].note] = true
+  @bounds.is_left_out[steps[0].note] = true
   for step in reverse suspects {
-    if @shortest_through(trails, step, best.size - 1) is some(shorter) { best = shorter }
-    @is_used[step.note] = true
+    invariant @fits(trails) and differ_only_in(steps, @bounds, old @bounds)
+    invariant go_round(best, trails, old @bounds) and notes[best[0].note].relation != :same_as
+
+    if @shortest_through(trails, step, best.size - 2) is some(shorter) { best = shorter }
+    @bounds.is_left_out[step.note] = true
   }
 
-  for step in steps { @is_used[step.note] = false }
+  for at, step in steps {
+    invariant @fits(trails) and differ_only_in(steps[at..], @bounds, old @bounds)
+
+    @bounds.is_left_out[step.note] = false
+  }
+
   best
+}
+
+spec fn differ_only_in(steps: [Step], bounds: Bounds, before: Bounds) -> Bool {
+  bounds.are_within(before) and every note, is_left_out in bounds.is_left_out {
+    is_left_out == before.is_left_out[note] or any step in steps { step.note == note }
+  }
 }
 
 // Returns the steps of a loop, after its first, that a second way round couldn't avoid. If one
 // wrong note has caused the whole tangle, then every way round takes it.
 fn Finder.suspects(edit self, trails: Trails, steps: [Step]) -> List<Step> {
-  taken = Set.of(steps.map(step => step.note))
-  other_way = trails.cheapest(edit @search, steps[0].to, steps[0].from, Int.max_value(), step => {
-    if not is_open(step, @is_used, @tangles) { return none }
-    if taken.has(step.note) { u32.max_value() } else { 1 }
-  }) else panic("the loop itself is a way round")
+  proved require @fits(trails) and go_round(steps, trails, @bounds)
+  claim never panics
+  claim @fits(trails) and @bounds == old @bounds
+  claim every step in result { steps.has(step) }
 
-  other_way.filter(step => taken.has(step.note))
+  taken = Map.of(steps, step => (step.note, step))
+  other_way = trails.cheapest(edit @weighted_search, @bounds, steps[0].to, steps[0].from, step => {
+    if taken.has(step.note) { u32.max_value() } else { 1 }
+  })
+
+  // The loop itself is a way round, so one is found. But this only saves work, so if none were,
+  // it would still be right to suspect them all.
+  notes = other_way else return copy steps[1..]
+  notes.filter_map(note => taken.get(Size(note)))
 }

@@ -76,6 +76,15 @@ pub spec fn are_distinct(contexts: [Context]) -> Bool {
   }
 }
 
+// The most nodes, and the most edges, that the graph library holds.
+pub const max_count = 1 << 30
+
+// A "same as" counts twice, since it can be followed either way.
+pub fn Records.are_few_enough(self) -> Bool {
+  @contexts.size <= max_count
+    and @notes.size + @notes.count(note => note.relation == :same_as) <= max_count
+}
+
 // Fails with the first record that can't be used. A context that isn't listed is most likely a slip
 // of the pen, and taking it as a new one would silently lose the order that was meant.
 pub fn Records.validate(self) fails BadRecord {

@@ -1,7 +1,7 @@
 // Follows the notes from context to context, to find those behind a contradiction. It works on the
 // notes as they were written, so a trail includes the "same as" notes that it depends on.
-import graph { Components, Network, Search }
-import ./records { Context, Note, Records }
+import graph { Graph }
+import ./records { Context, Note, Records, max_count }
 
 // One way to follow a note. `from` and `to` are positions in the list of contexts.
 pub data Step { note: Size, from: Size, to: Size }
@@ -39,8 +39,8 @@ pub type Trails {
   pub readonly steps: List<Step>,
   pub readonly steps_from: List<List<Step>>,
   pub readonly position_of: Map<Context, Size>,
-  network: Network,
 }
+  claim @context_count <= max_count and @steps.size <= max_count
   claim @steps_from.size == @context_count
   claim every step in @steps {
     step.from < @context_count and step.to < @context_count and @steps_from[step.from].has(step)
@@ -57,7 +57,8 @@ pub spec fn Trails.follow(self, records: Records) -> Bool {
 }
 
 pub fn Trails.of(records: Records) -> Trails {
-  proved require records.are_usable()
+  proved require records.are_usable() and records.are_few_enough()
+  claim never panics
   claim result.follow(records)
 
   var position_of = Map<Context, Size>(), steps = List<Step>()
@@ -69,6 +70,7 @@ pub fn Trails.of(records: Records) -> Trails {
 
   for at, note in records.notes {
     invariant every step: Step { steps.has(step) == (step.note < at and step.is_in(records)) }
+    invariant steps.size == at + records.notes[..at].count(other => other.relation == :same_as)
 
     if note.order() is some(order) {
       steps.push(Step { note: at, from: position_of[order.upper], to: position_of[order.lower] })
@@ -78,17 +80,8 @@ pub fn Trails.of(records: Records) -> Trails {
     }
   }
 
-  edges: List<(Int, Int)> = steps.map(step => (step.from, step.to))
-  network =
-    Network.from_edges(records.contexts.size, edges) else panic("over 2^30 contexts or steps")
   context_count = records.contexts.size
-  Trails {
-    context_count,
-    steps_from: group_by_start(steps, context_count),
-    steps,
-    position_of,
-    network,
-  }
+  Trails { context_count, steps_from: group_by_start(steps, context_count), steps, position_of }
 }
 
 fn group_by_start(steps: [Step], context_count: Size) -> List<List<Step>> {
@@ -119,6 +112,15 @@ pub spec fn Bounds.allow(self, step: Step) -> Bool {
   @cover(step) and not @is_left_out[step.note] and @area_of[step.from] == @area_of[step.to]
 }
 
+// Whether these have the same areas as `wider`, and leave out all that it does.
+pub spec fn Bounds.are_within(self, wider: Bounds) -> Bool {
+  @area_of == wider.area_of
+    and @is_left_out.size == wider.is_left_out.size
+    and every note, was_left_out in wider.is_left_out {
+      if was_left_out { @is_left_out[note] }
+    }
+}
+
 pub fn Bounds.is_open(self, step: Step) -> Bool {
   proved require @cover(step)
   claim result == @allow(step)
@@ -126,50 +128,48 @@ pub fn Bounds.is_open(self, step: Step) -> Bool {
   not @is_left_out[step.note] and @area_of[step.from] == @area_of[step.to]
 }
 
-// Returns working memory for searches. Reusing it lets each cost only as much as it visits.
-pub fn Trails.new_search(self) -> Search { Search.new(@network.graph.node_count) }
-
-// Returns the cheapest trail between two contexts, if one costs no more than `max_cost`. A step
-// whose cost is none can't be taken.
+// Returns the notes on the cheapest trail between two contexts. Nothing is proved of its answer, so
+// it's only for choosing which loops to try.
 pub fn Trails.cheapest(
   self,
-  edit search: Search,
+  edit search: graph.Search,
+  bounds: Bounds,
   from: Size,
   to: Size,
-  max_cost: Int,
-  cost_of: fn(Step) -> u32?,
-) -> List<Step>? {
-  start_at(edit search, from)
-  while search.next() is some((at, cost)) and cost <= max_cost {
-    if at == to {
-      return (try search.paths.path(to)).edges.map(edge => @steps[edge])
-    }
+  cost_of: fn(Step) -> u32,
+) -> List<u32>? {
+  proved require bounds.fit(self)
+    and from < @context_count
+    and search.paths.node_count == @context_count
+  proved require bounds.is_left_out.size <= max_count
+  claim never panics
+  claim search.paths.node_count == @context_count
 
-    if cost < max_cost { @step_from(edit search, at, cost_of) }
+  // allow(slow-guard): the list that it checks has one item.
+  search.start([graph.Step { to: from, cost: 0 }])
+  for _ in 0..@context_count {
+    (at, _) = try search.next()
+    if at == to { return search.paths.path(to)?.edges }
+    for step in @steps_from[at] {
+      if not bounds.is_open(step) { continue }
+      _ = search.relax(graph.Step { to: step.to, cost: cost_of(step), edge: u32(step.note) })
+    }
   }
 
   none
 }
 
-fn start_at(edit search: Search, from: Size) {
-  // allow(slow-guard): the list that it checks has one item.
-  search.start([graph.Step { to: from, cost: 0 }])
-}
+// Gives the same number to contexts that have trails to each other, without the notes that are left
+// out. No step leads to a higher number, so a loop can't leave its tangle.
+pub fn Trails.tangles(self, is_left_out: [Bool]) -> List<Int> {
+  proved require every step in @steps { step.note < is_left_out.size }
+  claim result.size == @context_count
 
-fn Trails.step_from(self, edit search: Search, at: Size, cost_of: fn(Step) -> u32?) {
-  for edge in @network.out_edges(at) {
-    step = @steps[edge]
-    if cost_of(step) is some(cost) { _ = search.relax(graph.Step { to: step.to, cost, edge }) }
+  var edges = List<(Int, Int)>()
+  for step in @steps {
+    if not is_left_out[step.note] { edges.push((step.from, step.to)) }
   }
-}
 
-// Groups the contexts that have trails to each other, without the notes that are left out.
-pub fn Trails.tangles(self, is_left_out: [Bool]) -> Components {
-  remaining = graph.Graph.filled_by(@network.graph.node_count, (edit edges, at) => {
-    for edge in @network.out_edges(at) {
-      if not is_left_out[@steps[edge].note] { edges.add(@steps[edge].to) }
-    }
-  })
-
-  remaining.strongly_connected_components()
+  remaining = Graph.from_edges(@context_count, edges) else panic("the steps fit in a graph")
+  remaining.strongly_connected_components().labels.map(label => Int(label))
 }
