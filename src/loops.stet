@@ -34,6 +34,7 @@ pub spec fn share_no_note(loops: [Loop]) -> Bool {
 // Listing every loop would be no help, since one wrong note can close millions.
 pub fn find_loops(records: Records) -> List<Loop> {
   proved require records.are_usable() and records.are_few_enough()
+  claim never panics
   claim terminates
   claim every found in result { found.is_in(records.notes) }
   claim share_no_note(result)
@@ -166,6 +167,7 @@ spec fn Finder.fits(self, trails: Trails) -> Bool {
 fn Finder.next_loop(edit self, trails: Trails, notes: [Note], step: Step) -> List<Step>? {
   proved require @fits(trails) and @bounds.is_left_out.size == notes.size
   proved require trails.steps.has(step) and notes[step.note].relation != :same_as
+  claim never panics
   claim @fits(trails) and @bounds.is_left_out == old @bounds.is_left_out
   claim if result is some(steps) {
     go_round(steps, trails, @bounds) and notes[steps[0].note].relation != :same_as

@@ -1,7 +1,8 @@
 // Follows the notes from context to context, to find those behind a contradiction. It works on the
 // notes as they were written, so a trail includes the "same as" notes that it depends on.
-import graph { Graph }
+import graph
 import ./records { Context, Note, Records, max_count }
+import ./walk { Edge, number_components }
 
 // One way to follow a note. `from` and `to` are positions in the list of contexts.
 pub data Step { note: Size, from: Size, to: Size }
@@ -160,16 +161,23 @@ pub fn Trails.cheapest(
 }
 
 // Gives the same number to contexts that have trails to each other, without the notes that are left
-// out. No step leads to a higher number, so a loop can't leave its tangle.
+// out. No step leads to a lower number, so a loop can't leave its tangle.
 pub fn Trails.tangles(self, is_left_out: [Bool]) -> List<Int> {
   proved require every step in @steps { step.note < is_left_out.size }
+  claim never panics
   claim result.size == @context_count
+  claim every step in @steps {
+    is_left_out[step.note] or result[step.from] <= result[step.to]
+  }
 
-  var edges = List<(Int, Int)>()
-  for step in @steps {
+  var edges = List<Edge>()
+  for at, step in @steps {
+    invariant every other in @steps[..at] {
+      is_left_out[other.note] or edges.has((other.from, other.to))
+    }
+
     if not is_left_out[step.note] { edges.push((step.from, step.to)) }
   }
 
-  remaining = Graph.from_edges(@context_count, edges) else panic("the steps fit in a graph")
-  remaining.strongly_connected_components().labels.map(label => Int(label))
+  number_components(edges, @context_count)
 }

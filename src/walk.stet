@@ -1,0 +1,172 @@
+// Walks a graph depth first. The graph library's own walks aren't proved never to panic, and its
+// claims say nothing of a graph that has a cycle, which is when the answer matters most here.
+import graph { Graph }
+import ./records { max_count }
+
+// Leads from one node to another.
+pub type Edge = (Int, Int)
+
+pub spec fn fit_a_graph(edges: [Edge], node_count: Int) -> Bool {
+  node_count <= max_count
+    and edges.size <= max_count
+    and every edge in edges { 0 <= edge.0 < node_count and 0 <= edge.1 < node_count }
+}
+
+// Whether every edge leads to one of the graph's nodes.
+pub spec fn is_whole(graph: Graph) -> Bool {
+  every node in 0..graph.node_count {
+    every next in graph.successors(node) { next < graph.node_count }
+  }
+}
+
+pub fn graph_of(edges: [Edge], node_count: Size) -> Graph {
+  proved require fit_a_graph(edges, node_count)
+  claim never panics
+  claim result.node_count == node_count and is_whole(result)
+  claim every edge in edges {
+    any next in result.successors(edge.0) { next == edge.1 }
+  }
+
+  claim every node in 0..node_count {
+    every next in result.successors(node) { edges.has((node, Int(next))) }
+  }
+
+  Graph.from_edges(node_count, edges) else panic("the edges fit")
+}
+
+// Returns every node. Each comes after its successors, apart from those that lead back to it.
+pub fn postorder(graph: Graph) -> List<Size> {
+  proved require is_whole(graph)
+  claim never panics
+  claim every node: Size { result.has(node) == (node < graph.node_count) }
+
+  var walk = Walk.new(graph)
+  for root in 0..graph.node_count {
+    invariant walk.is_sound(graph) and walk.path.is_empty()
+    invariant every node in 0..root { walk.is_entered[node] }
+
+    walk.visit(graph, root)
+  }
+
+  walk.finished
+}
+
+// Gives the same number to nodes that can reach each other, by Kosaraju's algorithm.
+pub fn number_components(edges: [Edge], node_count: Size) -> List<Int> {
+  proved require fit_a_graph(edges, node_count)
+  claim never panics
+  claim result.size == node_count and every edge in edges { result[edge.0] <= result[edge.1] }
+
+  roots = postorder(graph_of(edges, node_count)).reversed()
+  reversed_edges = edges.map(edge => (edge.1, edge.0))
+  backward = graph_of(reversed_edges, node_count)
+  var walk = Walk.new(backward), numbers = List.filled(node_count, 0)
+  for number, root in roots {
+    invariant walk.is_sound(backward) and walk.path.is_empty()
+    invariant every node in roots[..number] { walk.is_entered[node] }
+    invariant every node in walk.finished {
+      numbers[node] < number
+        and every next in backward.successors(node) { numbers[next] <= numbers[node] }
+    }
+
+    spec before = numbers
+    spec earlier = walk.finished
+    prove every node in earlier {
+      every next in backward.successors(node) { earlier.has(next) }
+    }
+
+    first = walk.finished.size
+    walk.visit(backward, root)
+    members = walk.finished[first..]
+    prove every node in walk.finished { earlier.has(node) != members.has(node) }
+    prove every node in walk.finished {
+      every next in backward.successors(node) { walk.finished.has(next) }
+    }
+
+    for at, member in members {
+      invariant every node in 0..node_count {
+        numbers[node] == if members[..at].has(node) { number } else { before[node] }
+      }
+
+      numbers[member] = number
+    }
+  }
+
+  prove every edge in edges { numbers[edge.0] <= numbers[edge.1] } by {
+    prove roots.has(edge.1) and walk.finished.has(edge.1)
+    prove reversed_edges.has((edge.1, edge.0))
+  }
+
+  numbers
+}
+
+type Walk {
+  is_entered: List<Bool>,
+  // How many of each node's edges are still to be followed. The last is followed first.
+  edges_left: List<Size>,
+  // The nodes that have been entered and not yet finished. Each has an edge to the next.
+  path: List<Size> = [],
+  finished: List<Size> = [],
+}
+
+spec fn Walk.is_sound(self, graph: Graph) -> Bool {
+  @is_entered.size == graph.node_count
+    and @edges_left.size == graph.node_count
+    and (every node in @path { node < graph.node_count and @is_entered[node] })
+    and (every node in @finished {
+      node < graph.node_count and @is_entered[node] and @edges_left[node] == 0
+    })
+    and every node in 0..graph.node_count {
+      (not @is_entered[node] or @path.has(node) or @finished.has(node))
+        and @edges_left[node] <= graph.successors(node).size
+        and every at, next in graph.successors(node) {
+          at < @edges_left[node] or @is_entered.get(next) == true
+        }
+    }
+}
+
+fn Walk.new(graph: Graph) -> Walk {
+  claim result.is_sound(graph) and result.path.is_empty() and result.finished.is_empty()
+
+  var edges_left = List<Size>()
+  for node in 0..graph.node_count { edges_left.push(graph.successors(node).size) }
+  Walk { is_entered: List.filled(graph.node_count, false), edges_left }
+}
+
+// Finishes the root and all that it leads to, apart from the nodes that are finished already.
+fn Walk.visit(edit self, graph: Graph, root: Size) {
+  proved require is_whole(graph)
+    and @is_sound(graph)
+    and @path.is_empty()
+    and root < graph.node_count
+  claim never panics
+  claim terminates
+  claim @is_sound(graph) and @path.is_empty() and @is_entered[root] and @follows_on(old self)
+
+  @enter(root)
+  while @path.last() is some(node) {
+    invariant @is_sound(graph) and @is_entered[root] and @follows_on(old self)
+    decreases (@edges_left.sum(), @path.size)
+
+    if @edges_left[node] > 0 {
+      @edges_left[node] -= 1
+      @enter(graph.successors(node)[@edges_left[node]])
+    } else {
+      @finished.push(node)
+      _ = @path.pop()
+    }
+  }
+}
+
+// Whether it has kept what an earlier walk had finished, and has entered none of that again.
+spec fn Walk.follows_on(self, earlier: Walk) -> Bool {
+  earlier.finished.is_prefix_of(@finished)
+    and (every node in @path { not earlier.finished.has(node) })
+    and every node in @finished[earlier.finished.size..] { not earlier.finished.has(node) }
+}
+
+fn Walk.enter(edit self, node: Size) {
+  if @is_entered[node] { return }
+  @is_entered[node] = true
+  @path.push(node)
+}
