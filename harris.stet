@@ -5,8 +5,8 @@ import ./src/conflicts { Conflict, find_conflicts }
 import ./src/dating { Evidence, Limit, carry_limits, gather_evidence }
 import ./src/levels { lay_out }
 import ./src/links { Link, have_no_repeats, is_implied, reaches, reaches_on, simplified_links }
-import ./src/loops { Loop, find_loops, share_no_note }
-import ./src/merging { is_grouping }
+import ./src/loops { Loop, find_loops, leave_no_loop, loop_has_no_ranking, share_no_note }
+import ./src/merging { is_grouping, noted_as_same }
 import ./src/records { BadRecord, Context, Records, are_distinct }
 
 // One box of the diagram.
@@ -66,7 +66,10 @@ export fn build_sequence(records: Records) -> Sequence fails Problem {
     loops.size > 0 and every found in loops { found.is_in(records.notes) }
   }
 
-  claim if fails :circular(loops) { share_no_note(loops) }
+  claim if fails :circular(loops) { share_no_note(loops) and leave_no_loop(loops, records) }
+  claim if succeeds {
+    every other: Loop { not other.is_in(records.notes) }
+  }
 
   records.validate() catch bad { fail :bad_record(bad) }
   if not records.are_few_enough() { panic("over 2^30 contexts or notes") }
@@ -91,6 +94,7 @@ export fn build_sequence(records: Records) -> Sequence fails Problem {
   })
 
   sequence = Sequence { deposits, deposit_of: layout.deposit_of, links, conflicts }
+  proof sequence_rules_out_loops(sequence, records)
   proof conflicts_match_ranges(sequence, records)
   sequence
 }

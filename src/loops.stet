@@ -1,5 +1,8 @@
 // Finds the notes that make a sequence circular.
+part lemmas/loops
+
 import graph
+import ./ranking { Ranking, agrees, can_be_ranked }
 import ./records { Context, Note, Records, max_count }
 import ./search { Search }
 import ./trails { Bounds, Step, Trails, is_trail, leads }
@@ -30,6 +33,19 @@ pub spec fn share_no_note(loops: [Loop]) -> Bool {
   }
 }
 
+// Whether every loop that's in the notes has a note in one of these.
+pub spec fn leave_no_loop(loops: [Loop], records: Records) -> Bool {
+  every other: Loop {
+    if other.is_in(records.notes) { other.shares_a_note_with(loops) }
+  }
+}
+
+pub spec fn Loop.shares_a_note_with(self, loops: [Loop]) -> Bool {
+  any note in @notes {
+    any found in loops { found.notes.has(note) }
+  }
+}
+
 // Returns loops that have no note in common, and without whose notes there would be no loop.
 // Listing every loop would be no help, since one wrong note can close millions.
 pub fn find_loops(records: Records) -> List<Loop> {
@@ -37,7 +53,8 @@ pub fn find_loops(records: Records) -> List<Loop> {
   claim never panics
   claim terminates
   claim every found in result { found.is_in(records.notes) }
-  claim share_no_note(result)
+  claim share_no_note(result) and leave_no_loop(result, records)
+  claim if result.is_empty() { can_be_ranked(records) }
 
   trails = Trails.of(records)
   orders = about_order(trails.steps, records.notes)
@@ -52,17 +69,22 @@ pub fn find_loops(records: Records) -> List<Loop> {
     }
   }
 
-  for step in orders {
+  for at, step in orders {
     invariant finder.fits(trails) and are_used_up(loops, finder.bounds.is_left_out, records.notes)
+    invariant every done in orders[..at] { is_settled(done, trails, finder.bounds.is_left_out) }
 
     while finder.next_loop(trails, records.notes, step) is some(steps) {
       invariant finder.fits(trails) and are_used_up(loops, finder.bounds.is_left_out, records.notes)
+      invariant every done in orders[..at] { is_settled(done, trails, finder.bounds.is_left_out) }
       decreases finder.bounds.is_left_out.count(is_used => not is_used)
 
+      spec before = finder.bounds
       use_up(steps, trails, records, edit finder.bounds, edit loops)
+      proof stay_settled(orders[..at], trails, before, finder.bounds)
     }
   }
 
+  proof no_loop_is_left(loops, orders, trails, finder.bounds.is_left_out, records)
   loops
 }
 
@@ -157,7 +179,7 @@ fn Finder.new(trails: Trails, note_count: Size) -> Finder {
 }
 
 spec fn Finder.fits(self, trails: Trails) -> Bool {
-  @bounds.fit(trails)
+  are_tangles(@bounds, trails)
     and @bounds.is_left_out.size <= max_count
     and @search.fits(trails)
     and @weighted_search.paths.node_count == trails.context_count
@@ -173,6 +195,9 @@ fn Finder.next_loop(edit self, trails: Trails, notes: [Note], step: Step) -> Lis
     go_round(steps, trails, @bounds) and notes[steps[0].note].relation != :same_as
   }
 
+  claim if result is none { is_settled(step, trails, @bounds.is_left_out) }
+
+  proof settled_by_bounds(step, trails, @bounds)
   if not @bounds.is_open(step) { return none }
   first = @shortest_through(trails, step, Int.max_value()) else {
     @bounds.area_of = trails.tangles(@bounds.is_left_out)
@@ -195,6 +220,12 @@ fn Finder.shortest_through(edit self, trails: Trails, first: Step, max_more: Int
       and every step in steps {
         step == first or (trails.steps.has(step) and @bounds.allow(step))
       }
+  }
+
+  claim if result is none and max_more == Int.max_value() {
+    is_settled(first, trails, @bounds.is_left_out)
+  } by {
+    settled_by_search(first, @search, trails, @bounds)
   }
 
   @search.explore(trails, @bounds, first.to, first.from, max_more)

@@ -1,4 +1,4 @@
-// Why a sequence has conflicts exactly when some deposit's range is impossible.
+// Why a sequence has conflicts exactly when some deposit's range is impossible, and has no loop.
 part of harris
 
 proof fn conflicts_match_ranges(sequence: Sequence, records: Records) {
@@ -36,5 +36,27 @@ proof fn range_is_possible(sequence: Sequence, records: Records, at: Size) {
     reaches_on(sequence.links, sequence.deposit_of[sealed_by], at, home)
     prove sequence.is_in_or_above(sealed_by, home)
     prove item.is_in(records, :earliest) and not sequence.is_too_late(item)
+  }
+}
+
+// The deposits' own numbers are a ranking that agrees with every note.
+proof fn sequence_rules_out_loops(sequence: Sequence, records: Records) {
+  require records.are_usable()
+    and sequence.merges_as_noted(records)
+    and sequence.keeps_every_order(records)
+  claim every other: Loop { not other.is_in(records.notes) }
+
+  prove every at, note in records.notes {
+    if note.relation == :same_as {
+      sequence.deposit_of[note.subject] == sequence.deposit_of[note.object]
+    }
+  } by {
+    noted_as_same(records.notes, at)
+  }
+
+  prove every other: Loop { not other.is_in(records.notes) } by {
+    if other.is_in(records.notes) {
+      loop_has_no_ranking(other, records.notes, context => sequence.deposit_of.get(context) else 0)
+    }
   }
 }

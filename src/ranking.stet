@@ -1,0 +1,32 @@
+// What it means for notes to have no loop. It's only for the proofs, and ties the stage that puts
+// the deposits on levels to the one that finds loops.
+import ./records { Context, Note, Records }
+
+// A number for each of several things, by position.
+pub spec data Ranking { ranks: List<Int> }
+
+pub spec fn Ranking.at(self, position: Int) -> Int { @ranks.get(position) else 0 }
+
+pub spec fn Ranking.of_context(self, records: Records, context: Context) -> Int {
+  @at(records.contexts.find_where(other => other == context) else 0)
+}
+
+// Whether a note's lower context has the larger rank, or for a "same as", the same rank.
+pub spec fn agrees(note: Note, subject_rank: Int, object_rank: Int) -> Bool {
+  match note.relation {
+    :above | :cuts => subject_rank < object_rank
+    :below | :cut_by => subject_rank > object_rank
+    :same_as => subject_rank == object_rank
+  }
+}
+
+pub spec fn Ranking.agrees_with(self, records: Records, note: Note) -> Bool {
+  agrees(note, @of_context(records, note.subject), @of_context(records, note.object))
+}
+
+// Whether some order of the contexts agrees with every note.
+pub spec fn can_be_ranked(records: Records) -> Bool {
+  any ranking: Ranking {
+    every note in records.notes { ranking.agrees_with(records, note) }
+  }
+}
