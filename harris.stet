@@ -73,12 +73,7 @@ export fn build_sequence(records: Records) -> Sequence fails Problem {
 
   records.validate() catch bad { fail :bad_record(bad) }
   if not records.are_few_enough() { panic("over 2^30 contexts or notes") }
-  layout = lay_out(records) else {
-    loops = find_loops(records)
-    if loops.is_empty() { panic("circular notes have a loop") }
-    fail :circular(loops)
-  }
-
+  layout = lay_out(records) else fail :circular(find_loops(records))
   links = simplified_links(records.notes, layout)
   count = layout.members.size
   earliest = gather_evidence(records, :earliest)

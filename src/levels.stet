@@ -1,7 +1,11 @@
 // Numbers the deposits from the top of the site down, and gives each its level.
-import graph { Cycle, Graph }
-import ./merging { group_contexts, is_grouping }
-import ./records { Context, Note, Records, are_distinct }
+part lemmas/levels
+
+import graph { Graph }
+import ./merging { group_contexts, is_grouping, same_contexts_agree }
+import ./ranking { Ranking, can_be_ranked }
+import ./records { Context, Note, Records, are_distinct, max_count }
+import ./walk { Edge, falls_along, graph_of, is_whole, postorder }
 
 // The deposits in order. `members` and `levels` have an item for each.
 pub data Layout { deposit_of: Map<Context, Size>, members: List<List<Context>>, levels: List<Size> }
@@ -41,7 +45,9 @@ pub spec fn levels_follow(notes: [Note], number_of: Map<Context, Size>, levels: 
 
 // Returns none if the notes are circular.
 pub fn lay_out(records: Records) -> Layout? {
-  proved require records.are_usable()
+  proved require records.are_usable() and records.are_few_enough()
+  claim never panics
+  claim if result is none { not can_be_ranked(records) }
   claim if result is some(layout) {
     layout.is_consistent()
       and layout.has_only(records.contexts)
@@ -50,7 +56,11 @@ pub fn lay_out(records: Records) -> Layout? {
   }
 
   group_of = group_contexts(records)
-  levels = try level_groups(records.notes, group_of, records.contexts.size)
+  upward = upward_edges(records.notes, group_of)
+  overlying = graph_of(upward, records.contexts.size)
+  proof ranking_carries_over(records, group_of, upward, overlying)
+  levels = try level_groups(overlying)
+  prove levels_follow(records.notes, group_of, levels)
   number_deposits(
     records.contexts.sorted_by(context => levels[group_of[context]]),
     group_of,
@@ -58,44 +68,76 @@ pub fn lay_out(records: Records) -> Layout? {
   )
 }
 
-// Puts each group one level below the lowest of those above it. Returns none if there's a loop.
-fn level_groups(notes: [Note], group_of: Map<Context, Size>, group_count: Size) -> List<Size>? {
-  claim if result is some(levels) {
-    levels.size == group_count and levels_follow(notes, group_of, levels)
+// Whether a note puts the group that an edge leads from under the one that it leads to.
+spec fn gives_edge(note: Note, edge: Edge, group_of: Map<Context, Size>) -> Bool {
+  note.order() is some(order)
+    and group_of.get(order.lower) is some(lower)
+    and group_of.get(order.upper) is some(upper)
+    and edge.0 == lower
+    and edge.1 == upper
+}
+
+fn upward_edges(notes: [Note], group_of: Map<Context, Size>) -> List<Edge> {
+  proved require every note in notes { group_of.has(note.subject) and group_of.has(note.object) }
+  claim never panics
+  claim result.size <= notes.size
+  claim every edge in result {
+    any note in notes { gives_edge(note, edge, group_of) }
   }
 
-  var upward = List<(Int, Int)>()
-  for at, note in notes {
-    invariant every earlier in notes[..at] {
-      if earlier.order() is some(order) {
-        group_of.get(order.lower) is some(lower)
-          and group_of.get(order.upper) is some(upper)
-          and upward.has((lower, upper))
-      }
-    }
+  claim every note in notes {
+    note.relation == :same_as or any edge in result { gives_edge(note, edge, group_of) }
+  }
 
+  var upward = List<Edge>()
+  for note in notes {
     if note.order() is some(order) { upward.push((group_of[order.lower], group_of[order.upper])) }
   }
 
-  overlying = Graph.from_edges(group_count, upward) else panic("over 2^30 contexts or notes")
-  top_down = overlying.reverse_toposort() catch Cycle(_) { return none }
-  var levels = List<Size>.filled(group_count, 0)
+  upward
+}
+
+// Puts each group one level below the lowest of those above it. Returns none if there's a loop.
+fn level_groups(overlying: Graph) -> List<Size>? {
+  proved require is_whole(overlying)
+  claim never panics
+  claim if result is none {
+    every ranking: Ranking { not falls_along(ranking, overlying) }
+  }
+
+  claim if result is some(levels) {
+    levels.size == overlying.node_count and every group, level in levels {
+      every upper in overlying.successors(group) { levels[upper] < level }
+    }
+  }
+
+  top_down = postorder(overlying)
+  var levels = List<Size>.filled(overlying.node_count, 0)
+  var is_placed = List.filled(overlying.node_count, false)
   for at, group in top_down {
-    invariant every i in 0..at {
-      every upper in overlying.successors(top_down[i]) { levels[upper] < levels[top_down[i]] }
+    invariant every level in levels { level <= at }
+    invariant every other in 0..overlying.node_count {
+      is_placed[other] == top_down[..at].has(other)
+    }
+
+    invariant every other in top_down[..at] {
+      every upper in overlying.successors(other) {
+        is_placed[upper] and levels[upper] < levels[other]
+      }
     }
 
     uppers = overlying.successors(group)
     var level = levels[group]
-    for upper in uppers { level = max(level, levels[upper] + 1) }
+    for done, upper in uppers {
+      invariant level <= at + 1 and if is_placed[group] { level == levels[group] }
+      invariant every other in uppers[..done] { is_placed[other] and levels[other] < level }
 
-    prove if top_down[..at].has(group) { level == levels[group] }
+      if not is_placed[upper] { return none }
+      level = max(level, levels[upper] + 1)
+    }
 
     levels[group] = level
-  }
-
-  prove every group in 0..group_count {
-    every upper in overlying.successors(group) { levels[upper] < levels[group] }
+    is_placed[group] = true
   }
 
   levels

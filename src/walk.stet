@@ -1,6 +1,7 @@
 // Walks a graph depth first. The graph library's own walks aren't proved never to panic, and its
 // claims say nothing of a graph that has a cycle, which is when the answer matters most here.
 import graph { Graph }
+import ./ranking { Ranking }
 import ./records { max_count }
 
 // Leads from one node to another.
@@ -34,15 +35,32 @@ pub fn graph_of(edges: [Edge], node_count: Size) -> Graph {
   Graph.from_edges(node_count, edges) else panic("the edges fit")
 }
 
-// Returns every node. Each comes after its successors, apart from those that lead back to it.
+// Whether each edge leads to a lower rank, which shows that the graph has no cycle.
+pub spec fn falls_along(ranking: Ranking, graph: Graph) -> Bool {
+  every node in 0..graph.node_count {
+    every next in graph.successors(node) { ranking.at(next) < ranking.at(node) }
+  }
+}
+
+pub spec fn follow_their_successors(nodes: [Size], graph: Graph) -> Bool {
+  every at, node in nodes {
+    node < graph.node_count and every next in graph.successors(node) { nodes[..at].has(next) }
+  }
+}
+
+// Returns every node. If there's no cycle, each comes after its successors.
 pub fn postorder(graph: Graph) -> List<Size> {
   proved require is_whole(graph)
   claim never panics
   claim every node: Size { result.has(node) == (node < graph.node_count) }
+  claim every ranking: Ranking {
+    if falls_along(ranking, graph) { follow_their_successors(result, graph) }
+  }
 
   var walk = Walk.new(graph)
   for root in 0..graph.node_count {
     invariant walk.is_sound(graph) and walk.path.is_empty()
+    invariant walk.is_in_order(graph)
     invariant every node in 0..root { walk.is_entered[node] }
 
     walk.visit(graph, root)
@@ -125,6 +143,17 @@ spec fn Walk.is_sound(self, graph: Graph) -> Bool {
     }
 }
 
+// With no cycle, an edge can't lead back to the path, so a node finishes after its successors.
+spec fn Walk.is_in_order(self, graph: Graph) -> Bool {
+  every ranking: Ranking {
+    if falls_along(ranking, graph) {
+      follow_their_successors(@finished, graph) and every j in 0..@path.size {
+        every i in 0..j { ranking.at(@path[j]) < ranking.at(@path[i]) }
+      }
+    }
+  }
+}
+
 fn Walk.new(graph: Graph) -> Walk {
   claim result.is_sound(graph) and result.path.is_empty() and result.finished.is_empty()
 
@@ -142,10 +171,12 @@ fn Walk.visit(edit self, graph: Graph, root: Size) {
   claim never panics
   claim terminates
   claim @is_sound(graph) and @path.is_empty() and @is_entered[root] and @follows_on(old self)
+  claim if (old self).is_in_order(graph) { @is_in_order(graph) }
 
   @enter(root)
   while @path.last() is some(node) {
     invariant @is_sound(graph) and @is_entered[root] and @follows_on(old self)
+    invariant if (old self).is_in_order(graph) { @is_in_order(graph) }
     decreases (@edges_left.sum(), @path.size)
 
     if @edges_left[node] > 0 {
