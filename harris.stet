@@ -3,7 +3,7 @@ part src/promises, src/lemmas/harris
 
 import ./src/conflicts { Conflict, find_conflicts }
 import ./src/dating { Evidence, Limit, carry_limits, gather_evidence }
-import ./src/levels { lay_out }
+import ./src/levels { Layout, lay_out }
 import ./src/links { Link, have_no_repeats, is_implied, reaches, reaches_on, simplified_links }
 import ./src/loops { Loop, find_loops, leave_no_loop, loop_has_no_ranking, share_no_note }
 import ./src/merging { is_grouping, noted_as_same }
@@ -41,7 +41,11 @@ pub type Problem =
   | circular(List<Loop>)
 
 // Works out a site's sequence. It keeps nothing of the records, and no state between calls.
+// It takes up to 2^30 contexts and 2^30 notes, where a "same as" counts twice.
 export fn build_sequence(records: Records) -> Sequence fails Problem {
+  require records.are_few_enough()
+  claim never panics
+  claim terminates
   claim (fails :bad_record(_)) == not records.are_usable()
   claim if succeeds { result.merges_as_noted(records) }
   claim if succeeds { result.keeps_every_order(records) }
@@ -72,7 +76,6 @@ export fn build_sequence(records: Records) -> Sequence fails Problem {
   }
 
   records.validate() catch bad { fail :bad_record(bad) }
-  if not records.are_few_enough() { panic("over 2^30 contexts or notes") }
   layout = lay_out(records) else fail :circular(find_loops(records))
   links = simplified_links(records.notes, layout)
   count = layout.members.size
@@ -81,15 +84,33 @@ export fn build_sequence(records: Records) -> Sequence fails Problem {
   not_before = carry_limits(:earliest, earliest, layout.deposit_of, count, links)
   not_after = carry_limits(:latest, latest, layout.deposit_of, count, links)
   conflicts = find_conflicts(records, earliest, layout.deposit_of, not_after)
-  deposits = List.filled_by(count, at => Deposit {
-    contexts: layout.members[at],
-    level: layout.levels[at],
-    not_before: not_before[at],
-    not_after: not_after[at],
-  })
-
+  deposits = describe_deposits(layout, not_before, not_after)
   sequence = Sequence { deposits, deposit_of: layout.deposit_of, links, conflicts }
   proof sequence_rules_out_loops(sequence, records)
   proof conflicts_match_ranges(sequence, records)
   sequence
+}
+
+fn describe_deposits(layout: Layout, not_before: [Limit?], not_after: [Limit?]) -> List<Deposit> {
+  proved require layout.members.size == layout.levels.size
+  proved require not_before.size == layout.levels.size and not_after.size == layout.levels.size
+  claim result.size == layout.levels.size and every at, deposit in result {
+    deposit.contexts == layout.members[at]
+      and deposit.level == layout.levels[at]
+      and deposit.not_before == not_before[at]
+      and deposit.not_after == not_after[at]
+  }
+
+  var deposits = List<Deposit>()
+  deposits.reserve(layout.members.size)
+  for at, contexts in layout.members {
+    deposits.push(Deposit {
+      contexts,
+      level: layout.levels[at],
+      not_before: not_before[at],
+      not_after: not_after[at],
+    })
+  }
+
+  deposits
 }

@@ -136,6 +136,11 @@ pub fn carry_limits(
   links: [Link],
 ) -> List<Limit?> {
   proved require are_top_down(links) and every link in links { link.lower < deposit_count }
+  proved require every item in evidence {
+    deposit_of.get(item.context) is some(home) and home < deposit_count
+  }
+
+  claim never panics
   claim result.size == deposit_count
   claim end.are_justified(result, evidence, deposit_of, links)
   claim if end == :latest { are_own_or_inherited(result, evidence, deposit_of, links) }

@@ -135,6 +135,8 @@ fn has_bit(batch: Batch, index: Int) -> Bool {
 
 fn without_implied(links: [Link], deposit_count: Size) -> List<Link> {
   proved require are_top_down(links) and have_no_repeats(links)
+  proved require every link in links { link.lower < deposit_count }
+  claim never panics
   claim every link in result {
     links.has(link) and not is_implied(links, link.upper, link.lower)
   }
@@ -151,6 +153,7 @@ fn without_implied(links: [Link], deposit_count: Size) -> List<Link> {
       links[..at].has(other) and not is_implied(links, other.upper, other.lower)
     }
 
+    invariant first == -batch_size or far_above.size == deposit_count
     invariant first == -batch_size or every deposit, batch in far_above {
       every index in 0..batch_size {
         has_bit(batch, index) == is_implied(links, first + index, deposit)
@@ -174,6 +177,9 @@ fn trace_batch(links: [Link], start: Size, deposit_count: Size) -> List<Batch> {
   require start < links.size
   proved require are_top_down(links)
   proved require every link in links[..start] { link.upper < links[start].upper }
+  proved require every link in links { link.lower < deposit_count }
+  claim never panics
+  claim result.size == deposit_count
   claim every deposit, batch in result {
     every index in 0..batch_size {
       has_bit(batch, index) == is_implied(links, links[start].upper + index, deposit)
