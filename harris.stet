@@ -2,9 +2,11 @@
 part src/promises, src/lemmas/harris
 
 import ./src/conflicts { Conflict, find_conflicts }
-import ./src/dating { Evidence, Limit, carry_limits, gather_evidence }
+import ./src/dating { End, Evidence, Limit, carry_limits, gather_evidence }
 import ./src/levels { Layout, lay_out }
-import ./src/links { Link, have_no_repeats, is_implied, reaches, reaches_on, simplified_links }
+import ./src/links {
+  Link, are_sorted, have_no_repeats, is_implied, reaches, reaches_on, simplified_links,
+}
 import ./src/loops { Loop, find_loops, leave_no_loop, loop_has_no_ranking, share_no_note }
 import ./src/merging { is_grouping, noted_as_same }
 import ./src/records { BadRecord, Context, Records, are_distinct }
@@ -51,9 +53,15 @@ export fn build_sequence(records: Records) -> Sequence fails Problem {
   claim if succeeds { result.keeps_every_order(records) }
   claim if succeeds { result.invents_no_order(records) }
   claim if succeeds { result.has_no_redundant_link() }
+  claim if succeeds {
+    result.names_first_notes(records) and are_sorted(result.links)
+  }
+
   claim if succeeds { result.is_on_levels() }
   claim if succeeds { result.names_true_sources(records) }
   claim if succeeds { result.respects_every_date(records) }
+  claim if succeeds { result.prefers_own_sources(records, :earliest) }
+  claim if succeeds { result.prefers_own_sources(records, :latest) }
   claim if succeeds { result.lists_all_that_is_too_late(records) }
   claim if succeeds { result.has_only_true_conflicts(records) }
   claim if succeeds { result.blames_earliest_structures(records) }

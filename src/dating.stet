@@ -127,6 +127,23 @@ pub spec fn are_own_or_inherited(
   }
 }
 
+// Whether a limit that's no tighter than some of its deposit's own evidence is from its own too.
+pub spec fn End.prefer_own(
+  self,
+  limits: [Limit?],
+  evidence: [Evidence],
+  deposit_of: Map<Context, Size>,
+) -> Bool {
+  every item in evidence {
+    if deposit_of.get(item.context) is some(home)
+        and home < limits.size
+        and limits[home] is some(limit)
+        and @is_as_tight(item.limit, limit.year) {
+      any own in evidence { own.limit == limit and deposit_of.get(own.context) == home }
+    }
+  }
+}
+
 // Returns each deposit's tightest limit at one end. In a tie, its own evidence is named.
 pub fn carry_limits(
   end: End,
@@ -143,6 +160,7 @@ pub fn carry_limits(
   claim never panics
   claim result.size == deposit_count
   claim end.are_justified(result, evidence, deposit_of, links)
+  claim end.prefer_own(result, evidence, deposit_of)
   claim if end == :latest { are_own_or_inherited(result, evidence, deposit_of, links) }
   claim every item in evidence {
     deposit_of.get(item.context) is some(home)
@@ -163,6 +181,7 @@ pub fn carry_limits(
   match end {
     :earliest => for at, link in reverse links {
       invariant end.hold_at_home(limits, evidence, deposit_of)
+      invariant end.prefer_own(limits, evidence, deposit_of)
       invariant end.are_passed_on(limits, links[at..])
 
       prove every home in 0..deposit_count {
@@ -175,6 +194,7 @@ pub fn carry_limits(
     }
     :latest => for at, link in links {
       invariant end.hold_at_home(limits, evidence, deposit_of)
+      invariant end.prefer_own(limits, evidence, deposit_of)
       invariant end.are_passed_on(limits, links[..at])
       invariant are_own_or_inherited(limits, evidence, deposit_of, links[..at])
 

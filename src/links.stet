@@ -42,6 +42,23 @@ pub spec fn Link.is_recorded(self, notes: [Note], deposit_of: Map<Context, Size>
     and deposit_of.get(order.lower) == @lower
 }
 
+pub spec fn Link.has_no_earlier_note(self, notes: [Note], deposit_of: Map<Context, Size>) -> Bool {
+  every at, note in notes {
+    if at < @note and note.order() is some(order) {
+      deposit_of.get(order.upper) != @upper or deposit_of.get(order.lower) != @lower
+    }
+  }
+}
+
+// Whether they're in order of their upper deposits, and then their lower ones.
+pub spec fn are_sorted(links: [Link]) -> Bool {
+  are_top_down(links) and every j in 0..links.size {
+    every i in 0..j {
+      links[i].upper != links[j].upper or links[i].lower < links[j].lower
+    }
+  }
+}
+
 // Whether no two links join the same deposits.
 pub spec fn have_no_repeats(links: [Link]) -> Bool {
   every j in 0..links.size {
@@ -61,8 +78,9 @@ pub fn simplified_links(notes: [Note], layout: Layout) -> List<Link> {
   }
 
   claim every link in result { link.is_recorded(notes, layout.deposit_of) }
+  claim every link in result { link.has_no_earlier_note(notes, layout.deposit_of) }
   claim every link in result { not is_implied(result, link.upper, link.lower) }
-  claim are_top_down(result) and have_no_repeats(result)
+  claim are_sorted(result) and have_no_repeats(result)
 
   recorded = recorded_links(notes, layout.deposit_of)
   kept = without_implied(recorded, layout.members.size)
@@ -90,7 +108,8 @@ fn recorded_links(notes: [Note], deposit_of: Map<Context, Size>) -> List<Link> {
   }
 
   claim every link in result { link.is_recorded(notes, deposit_of) }
-  claim are_top_down(result) and have_no_repeats(result)
+  claim every link in result { link.has_no_earlier_note(notes, deposit_of) }
+  claim are_sorted(result) and have_no_repeats(result)
 
   var links = List<Link>(), seen = Set<(Size, Size)>()
   for at, note in notes {
@@ -134,7 +153,7 @@ fn has_bit(batch: Batch, index: Int) -> Bool {
 }
 
 fn without_implied(links: [Link], deposit_count: Size) -> List<Link> {
-  proved require are_top_down(links) and have_no_repeats(links)
+  proved require are_sorted(links) and have_no_repeats(links)
   proved require every link in links { link.lower < deposit_count }
   claim never panics
   claim every link in result {
@@ -145,7 +164,7 @@ fn without_implied(links: [Link], deposit_count: Size) -> List<Link> {
     result.has(link) or is_implied(links, link.upper, link.lower)
   }
 
-  claim are_top_down(result) and have_no_repeats(result)
+  claim are_sorted(result) and have_no_repeats(result)
 
   var kept = List<Link>(), first = -batch_size, far_above = List<Batch>()
   for at, link in links {

@@ -48,6 +48,11 @@ spec fn Sequence.invents_no_order(self, records: Records) -> Bool {
   }
 }
 
+// No earlier note than the one that a link names records the same order.
+spec fn Sequence.names_first_notes(self, records: Records) -> Bool {
+  every link in @links { link.has_no_earlier_note(records.notes, @deposit_of) }
+}
+
 spec fn Sequence.has_no_redundant_link(self) -> Bool {
   have_no_repeats(@links)
     and every link in @links { not is_implied(@links, link.upper, link.lower) }
@@ -119,6 +124,27 @@ spec fn Sequence.respects_every_date(self, records: Records) -> Bool {
         }
       }
     }
+}
+
+// If a find or a structure in a deposit gives the year of its limit, then one in it is named.
+spec fn Sequence.prefers_own_sources(self, records: Records, end: End) -> Bool {
+  every item: Evidence {
+    if item.is_in(records, end)
+        and @deposit_of.get(item.context) is some(home)
+        and @deposits.get(home) is some(deposit)
+        and deposit.limit_at(end) is some(limit)
+        and limit.year == item.limit.year {
+      match limit.source {
+        :find(i) => records.finds.get(i) is some(find) and @deposit_of.get(find.context) == home
+        :structure(i) => records.structures.get(i) is some(structure)
+          and @deposit_of.get(structure.context) == home
+      }
+    }
+  }
+}
+
+spec fn Deposit.limit_at(self, end: End) -> Limit? {
+  if end == :earliest { @not_before } else { @not_after }
 }
 
 // Whether this dates from after the latest year of the deposit that it's in.
