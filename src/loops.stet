@@ -289,5 +289,5 @@ fn Finder.suspects(edit self, trails: Trails, steps: [Step]) -> List<Step> {
   // The loop itself is a way round, so one is found. But this only saves work, so if none were,
   // it would still be right to suspect them all.
   notes = other_way else return copy steps[1..]
-  notes.filter_map(note => taken.get(Size(note)))
+  notes.filter_map(note => taken.get(note))
 }

@@ -5,7 +5,14 @@ import ./records { Context, Note, Records, max_count }
 import ./walk { Edge, number_components }
 
 // One way to follow a note. `from` and `to` are positions in the list of contexts.
-pub data Step { note: Size, from: Size, to: Size }
+// They're narrow because a search of a large site is limited by the memory that it reads.
+pub data Step { note: u32, from: u32, to: u32 }
+
+pub fn Step.new(note: Size, from: Size, to: Size) -> Step {
+  require note < max_count and from < max_count and to < max_count
+
+  Step { note: u32(note), from: u32(from), to: u32(to) }
+}
 
 // Whether a note puts one context over another, or says that they're the same.
 pub fn leads(note: Note, from: Context, to: Context) -> Bool {
@@ -52,7 +59,8 @@ pub type Trails {
 
 // Whether these are all the steps that the notes allow, and no others.
 pub spec fn Trails.follow(self, records: Records) -> Bool {
-  @context_count == records.contexts.size
+  records.are_few_enough()
+    and @context_count == records.contexts.size
     and (every at, context in records.contexts { @position_of.get(context) == at })
     and every step: Step { @steps.has(step) == step.is_in(records) }
 }
@@ -74,10 +82,10 @@ pub fn Trails.of(records: Records) -> Trails {
     invariant steps.size == at + records.notes[..at].count(other => other.relation == :same_as)
 
     if note.order() is some(order) {
-      steps.push(Step { note: at, from: position_of[order.upper], to: position_of[order.lower] })
+      steps.push(Step(at, position_of[order.upper], position_of[order.lower]))
     } else {
-      steps.push(Step { note: at, from: position_of[note.subject], to: position_of[note.object] })
-      steps.push(Step { note: at, from: position_of[note.object], to: position_of[note.subject] })
+      steps.push(Step(at, position_of[note.subject], position_of[note.object]))
+      steps.push(Step(at, position_of[note.object], position_of[note.subject]))
     }
   }
 
@@ -153,7 +161,7 @@ pub fn Trails.cheapest(
     if at == to { return search.paths.path(to)?.edges }
     for step in @steps_from[at] {
       if not bounds.is_open(step) { continue }
-      _ = search.relax(graph.Step { to: step.to, cost: cost_of(step), edge: u32(step.note) })
+      _ = search.relax(graph.Step { to: step.to, cost: cost_of(step), edge: step.note })
     }
   }
 
@@ -171,6 +179,7 @@ pub fn Trails.tangles(self, is_left_out: [Bool]) -> List<Int> {
   }
 
   var edges = List<Edge>()
+  edges.reserve(@steps.size)
   for at, step in @steps {
     invariant every other in @steps[..at] {
       is_left_out[other.note] or edges.has((other.from, other.to))

@@ -37,11 +37,11 @@ proof fn search_reaches(
   home = deposit_of[records.contexts[at]]
   if records.notes.first_where(note => hands_down(note, home, deposit_of, not_after)) is some(note)
       and note.order() is some(order) {
-    step = Step {
-      note: records.notes.find(note) else 0,
-      from: trails.position_of[order.upper],
-      to: trails.position_of[order.lower],
-    }
+    step = Step(
+      records.notes.find(note) else 0,
+      trails.position_of[order.upper],
+      trails.position_of[order.lower],
+    )
 
     search_reaches(step.from, structure, search, trails, bounds, records, deposit_of, not_after)
     prove step.is_in(records) and bounds.allow(step)
@@ -76,13 +76,9 @@ proof fn search_crosses_deposit(
     }
   } by {
     noted_as_same(records.notes, at)
-    forward = Step {
-      note: at,
-      from: trails.position_of[note.subject],
-      to: trails.position_of[note.object],
-    }
+    forward = Step(at, trails.position_of[note.subject], trails.position_of[note.object])
 
-    backward = Step { note: at, from: forward.to, to: forward.from }
+    backward = Step(at, forward.to, forward.from)
     prove forward.is_in(records) and bounds.allow(forward)
     prove backward.is_in(records) and bounds.allow(backward)
   }

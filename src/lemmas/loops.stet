@@ -123,8 +123,8 @@ proof fn no_loop_is_left(
       (subject, object) = (trails.position_of[note.subject], trails.position_of[note.object])
       prove ranking.of_context(records, note.subject) == ranking.at(subject)
       prove ranking.of_context(records, note.object) == ranking.at(object)
-      forward = Step { note: at, from: subject, to: object }
-      backward = Step { note: at, from: object, to: subject }
+      forward = Step(at, subject, object)
+      backward = Step(at, object, subject)
       prove if leads(note, note.subject, note.object) { trails.steps.has(forward) }
       prove if leads(note, note.object, note.subject) { trails.steps.has(backward) }
     }
