@@ -81,6 +81,9 @@ pub const max_count = 1 << 30
 
 // A "same as" counts twice, since it can be followed either way.
 pub fn Records.are_few_enough(self) -> Bool {
+  // Every promise is only for records that pass this, so it mustn't become stricter unnoticed.
+  claim if @contexts.size <= 1_000_000_000 and @notes.size <= 500_000_000 { result }
+
   @contexts.size <= max_count
     and @notes.size + @notes.count(note => note.relation == :same_as) <= max_count
 }
