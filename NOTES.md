@@ -35,4 +35,4 @@ SPEC.md is silent on these. Each says what the library does for now.
 - Of loops that share a note, only one is reported, so correcting it can reveal another.
 - A bad record is reported before any loop.
 - The graph library that it uses holds 2^30 contexts and 2^30 notes, where "same as" counts twice.
-  More would stop the call.
+  More stop the call, even if a record is bad.

@@ -63,30 +63,49 @@ for drawing.** Two deposits are in order only if links lead from one down to the
 dist/c/harris.h describes every field. The library keeps no state, so any thread can call it.
 
 ## What's proved
-These hold for every sequence that's returned. src/promises.stet has their exact wording.
-- Contexts are merged exactly when the notes say that they're the same, directly or through others.
-- Every recorded order is shown by a chain of links, and every link is an order that its note records.
-- No link is repeated or implied by others, and every link leads down to a later level.
+**Every call ends with an answer,** and never stops on a bug. That's for any site of up to a billion
+contexts and 500 million notes. The answer is `bad_record` exactly when there is one. Otherwise it's
+`circular` exactly when the notes have a loop, and a sequence when they don't. harris.stet and
+src/promises.stet have the exact wording of these promises.
+
+In a sequence:
+- Each listed context is given once, and no other is. Contexts are merged exactly when the notes say
+  that they're the same, directly or through others.
+- Every recorded order is shown by a chain of links, and every link names the first note that
+  records its order.
+- No link is repeated or implied by others, and every link leads down to a later level. The deposits
+  come level by level, and the links in order of their upper deposits and then their lower ones.
 - A deposit's `not_before` is the latest of the earliest years of the finds and structures in or
   beneath it. Its `not_after` is the earliest of the latest years of the structures in or above it.
-- Each limit names a find or a structure that gives that year and applies to that deposit. No limit
-  and no conflict comes from an intrusive find.
+- Each limit names a find or a structure that gives that year and applies to that deposit, and it's
+  one in the deposit itself if any there gives that year. No limit and no conflict comes from an
+  intrusive find.
 - There are conflicts exactly when some deposit's range ends before it begins. They list every find
   and structure that's too late for its own deposit, and no others.
+- Each of those is listed once, under a structure in or above its deposit that has the earliest
+  `latest` year. A structure has at most one conflict, whose notes lead from it to all that's listed.
 
-It's also proved that `bad_record` is returned exactly when there is one.
+In `circular`:
+- Each loop's notes do form a loop, and no two loops share a note.
+- No loop is missed: any loop in your notes has a note in common with one that's reported.
 
-**Checked on every call:** that notes which give no sequence have a loop, that each loop's notes do
-form one, and that each conflict's notes lead from its structure to what's too late for it. If a
-check ever failed, the call would stop and return no answer.
+**Where the proofs stop.** They're about the library's own code, and take the claims of Stet's
+standard and graph libraries as given. A call still stops, with no answer, if it runs out of memory.
 
-**Only tested,** by examples or against a slow model on some two thousand generated sites:
-- that a call ends and doesn't stop on a bug
-- that the loops share no note and leave no loop out, and that when one wrong note about order is
-  the only mistake, its loop is the shortest there is
-- that each deposit is on the highest level it can be, how ties are broken, and which bad record is named
-- that a conflict lists nothing twice and has no needless note
+**Checked on every call:** that the site is within the size limit in NOTES.md, and that C has passed
+values that exist, such as one of the five relations. If not, the call stops.
+
+**Only tested,** by examples or against a slow model on over four thousand generated sites. Those
+have up to 155 contexts with any numbers, up to 100 wrong notes, and bad records of every kind.
+- that a loop visits no context twice, and that when one wrong note about order is the only mistake,
+  its loop is the shortest there is
+- that each deposit is on the highest level it can be, the order of the deposits within a level, and
+  the order of the contexts within a deposit
+- which bad record is named
+- that a conflict has no needless or repeated note
 - the C interface and the demo
+
+How long a call takes is only measured.
 
 ## Speed
 hosts/c/large.c times the library. These are for about three notes to a context.
@@ -102,6 +121,7 @@ hosts/c/large.c times the library. These are for about three notes to a context.
 |-|-|
 | harris.stet | The call and its results |
 | src/ | A module for each stage, with its tests |
-| tests/model.tests | The slow model |
+| src/lemmas/, proofs/ | The longer proofs, and those that Stet has saved |
+| tests/ | The slow model, and the sites that are drawn for it |
 | hosts/c/ | The demo, what it prints, and the tests in C. test/hosts.sh builds and runs them |
 | NOTES.md | Open questions, and the smaller rules |

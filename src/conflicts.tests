@@ -44,7 +44,7 @@ test "a coin under two structures is listed once, for the earlier" {
     == [(1, [:find(0)], [0])]
 }
 
-test "the check refuses years that agree, and notes that don't lead there" {
+test "the rule for a conflict refuses years that agree, and notes that don't lead there" {
   records = site([1, 2, 3, 4, 5], trench, [coin(4, 131)], [wall(1, 1, 130), wall(1, 1, 131)])
   too_late: List<Evidence> = [Evidence { context: 4, limit: Limit { year: 131, source: :find(0) } }]
   expect Conflict { structure: 0, too_late, notes: [1, 2, 0] }.is_in(records)

@@ -36,7 +36,7 @@ test "notes that flatly contradict each other are paired, before either goes in 
   expect loop_notes(notes) == [[0, 4], [2, 3]]
 }
 
-test "the check refuses notes that aren't a loop" {
+test "the rule for a loop refuses notes that aren't a loop" {
   notes = [above(1, 2), above(2, 1), same(1, 2), same(2, 1)]
   expect Loop { notes: [0, 1], contexts: [1, 2] }.is_in(notes)
   expect not Loop { notes: [0, 1], contexts: [2, 1] }.is_in(notes)
