@@ -173,7 +173,6 @@ pub fn carry_limits(
   var limits = List<Limit?>.filled(deposit_count, none)
   for at, item in evidence {
     invariant end.hold_at_home(limits, evidence[..at], deposit_of)
-    invariant are_own_or_inherited(limits, evidence, deposit_of, links[..0])
 
     end.tighten(edit limits[deposit_of[item.context]], item.limit)
   }
@@ -181,7 +180,6 @@ pub fn carry_limits(
   match end {
     :earliest => for at, link in reverse links {
       invariant end.hold_at_home(limits, evidence, deposit_of)
-      invariant end.prefer_own(limits, evidence, deposit_of)
       invariant end.are_passed_on(limits, links[at..])
 
       prove every home in 0..deposit_count {
@@ -194,7 +192,6 @@ pub fn carry_limits(
     }
     :latest => for at, link in links {
       invariant end.hold_at_home(limits, evidence, deposit_of)
-      invariant end.prefer_own(limits, evidence, deposit_of)
       invariant end.are_passed_on(limits, links[..at])
       invariant are_own_or_inherited(limits, evidence, deposit_of, links[..at])
 

@@ -252,6 +252,8 @@ fn Finder.shortened(edit self, trails: Trails, notes: [Note], steps: [Step]) -> 
   @bounds.is_left_out[steps[0].note] = true
   for step in reverse suspects {
     invariant @fits(trails) and differ_only_in(steps, @bounds, old @bounds)
+
+    // Whichever suspects are tried, the best so far is a real loop of notes that aren't used.
     invariant go_round(best, trails, old @bounds) and notes[best[0].note].relation != :same_as
 
     if @shortest_through(trails, step, best.size - 2) is some(shorter) { best = shorter }

@@ -29,7 +29,6 @@ pub fn group_contexts(records: Records) -> Map<Context, Size> {
   var groups = Groups.of(records.contexts)
   for at, note in records.notes {
     invariant is_grouping(groups.group_of, records.contexts, records.notes[..at])
-    invariant groups.members.size == records.contexts.size
 
     if note.relation == :same_as { groups.join(note.subject, note.object) }
   }

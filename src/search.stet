@@ -71,8 +71,8 @@ pub fn Search.explore(
   @arrivals.clear()
   var frontier: List<Size> = [start], distance = 0
   while distance < max_steps and not frontier.is_empty() {
+    // What's been reached is a tree, and the only steps that lead out of it are from the frontier.
     invariant @start == start and @is_sound(trails, bounds)
-    invariant every at in frontier { at < trails.context_count and @reached(at) }
     invariant every step in trails.steps {
       if bounds.allow(step) and @reached(step.from) { @reached(step.to) or frontier.has(step.from) }
     }
@@ -97,17 +97,9 @@ fn Search.advance(edit self, trails: Trails, bounds: Bounds, frontier: [Size]) -
   }
 
   var found = List<Size>()
-  for done, at in frontier {
-    invariant @is_sound(trails, bounds) and @has_grown(old self, found)
-    invariant every step in trails.steps {
-      if bounds.allow(step) and frontier[..done].has(step.from) { @reached(step.to) }
-    }
-
+  for at in frontier {
     for taken, step in trails.steps_from[at] {
       invariant @is_sound(trails, bounds) and @has_grown(old self, found)
-      invariant every other in trails.steps {
-        if bounds.allow(other) and frontier[..done].has(other.from) { @reached(other.to) }
-      }
 
       invariant every other in trails.steps_from[at][..taken] {
         if bounds.allow(other) { @reached(other.to) }
@@ -175,9 +167,8 @@ pub fn Search.trails_to_all(self, trails: Trails, bounds: Bounds, goals: [Size])
   claim branch_from(result, @start) and every goal in goals { lead_to(result, @start, goal) }
 
   var steps = List<Step>(), joined = Set<Size>()
-  for done, goal in goals {
+  for goal in goals {
     invariant branch_from(steps, @start) and every at in joined { lead_to(steps, @start, at) }
-    invariant every other in goals[..done] { lead_to(steps, @start, other) }
 
     branch = @trail_to(trails, bounds, goal, joined)
     for step in branch { joined.add(step.to) }

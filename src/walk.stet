@@ -60,7 +60,6 @@ pub fn postorder(graph: Graph) -> List<Size> {
   var walk = Walk.new(graph)
   for root in 0..graph.node_count {
     invariant walk.is_sound(graph) and walk.path.is_empty()
-    invariant walk.is_in_order(graph)
     invariant every node in 0..root { walk.is_entered[node] }
 
     walk.visit(graph, root)
@@ -96,11 +95,6 @@ pub fn number_components(edges: [Edge], node_count: Size) -> List<Int> {
     first = walk.finished.size
     walk.visit(backward, root)
     members = walk.finished[first..]
-    prove every node in walk.finished { earlier.has(node) != members.has(node) }
-    prove every node in walk.finished {
-      every next in backward.successors(node) { walk.finished.has(next) }
-    }
-
     for at, member in members {
       invariant every node in 0..node_count {
         numbers[node] == if members[..at].has(node) { number } else { before[node] }
@@ -112,7 +106,6 @@ pub fn number_components(edges: [Edge], node_count: Size) -> List<Int> {
 
   prove every edge in edges { numbers[edge.0] <= numbers[edge.1] } by {
     prove roots.has(edge.1) and walk.finished.has(edge.1)
-    prove reversed_edges.has((edge.1, edge.0))
   }
 
   numbers
@@ -176,7 +169,6 @@ fn Walk.visit(edit self, graph: Graph, root: Size) {
   @enter(root)
   while @path.last() is some(node) {
     invariant @is_sound(graph) and @is_entered[root] and @follows_on(old self)
-    invariant if (old self).is_in_order(graph) { @is_in_order(graph) }
     decreases (@edges_left.sum(), @path.size)
 
     if @edges_left[node] > 0 {

@@ -109,11 +109,4 @@ proof fn branches_explain(
   }
 
   claim conflict.is_in(records)
-
-  top = records.contexts[start]
-  prove every count in 0..=steps.size {
-    every at in 0..count {
-      conflict.has_reached(records, top, count, records.contexts[steps[at].to])
-    }
-  }
 }

@@ -45,7 +45,6 @@ proof fn ranking_carries_over(
     }
 
     prove every edge in upward { of_groups.at(edge.1) < of_groups.at(edge.0) }
-    prove falls_along(of_groups, overlying)
   }
 }
 

@@ -121,8 +121,6 @@ proof fn no_loop_is_left(
   } by {
     prove every at, note in records.notes { is_used[at] or ranking.agrees_with(records, note) } by {
       (subject, object) = (trails.position_of[note.subject], trails.position_of[note.object])
-      prove ranking.of_context(records, note.subject) == ranking.at(subject)
-      prove ranking.of_context(records, note.object) == ranking.at(object)
       forward = Step(at, subject, object)
       backward = Step(at, object, subject)
       prove if leads(note, note.subject, note.object) { trails.steps.has(forward) }
