@@ -45,8 +45,8 @@ static void interleaved_rows(void) {
   }
 }
 
-// Passes the records to the library, and then empties them for the next site.
-static void run(const char *name, int expected_kind) {
+// Passes the records to the library, and returns the milliseconds of processor time that it took.
+static double call(int expected_kind) {
   harris_free_heap(&heap);
   heap = (harris_Heap){0};
   harris_Records records = {
@@ -58,19 +58,24 @@ static void run(const char *name, int expected_kind) {
 
   clock_t start = clock();
   assert(harris_try_build_sequence(&heap, &records, &result) == harris_RETURNED);
-  printf("%-36s %8zu notes %8.0f ms\n", name, note_count, 1000.0 * (clock() - start) / CLOCKS_PER_SEC);
-  fflush(stdout);
   assert(result.kind == expected_kind);
+  return 1000.0 * (clock() - start) / CLOCKS_PER_SEC;
+}
+
+// Prints a site's time, and empties the records for the next.
+static void finish(const char *name, double ms) {
+  printf("%-36s %8zu notes %8.0f ms\n", name, note_count, ms);
+  fflush(stdout);
   note_count = find_count = structure_count = 0;
 }
 
 static const harris_Sequence *sequence(const char *name) {
-  run(name, harris_SequenceOrProblem_ok);
+  finish(name, call(harris_SequenceOrProblem_ok));
   return &result.ok;
 }
 
 static const harris_LoopList *loops(const char *name) {
-  run(name, harris_SequenceOrProblem_failed);
+  finish(name, call(harris_SequenceOrProblem_failed));
   assert(result.failed.kind == harris_Problem_circular);
   return &result.failed.circular;
 }
@@ -129,6 +134,38 @@ static void circular_sites(void) {
   assert(loops("notes at random")->size > 0);
 }
 
+// The best of three calls, so that a busy machine doesn't fail a test.
+static double best_time(int expected_kind) {
+  double best = call(expected_kind);
+  for (int i = 0; i < 2; i++) {
+    double ms = call(expected_kind);
+    if (ms < best) best = ms;
+  }
+  return best;
+}
+
+// Finding a site's loops should take about as long as sequencing it did before it had mistakes.
+static void expect_quick_loops(const char *name, double sound_ms) {
+  double ms = best_time(harris_SequenceOrProblem_failed);
+  finish(name, ms);
+  assert(result.failed.kind == harris_Problem_circular);
+  assert(ms < 8 * sound_ms);
+}
+
+static void one_wrong_note_around_a_street(void) {
+  size_t top = 0, street = count / 2, base = count - 1;
+  for (size_t i = top + 1; i < base; i++) {
+    if (i == street) continue;
+    above(i < street ? top : street, i);
+    above(i, i < street ? street : base);
+  }
+
+  double sound_ms = best_time(harris_SequenceOrProblem_ok);
+  above(base, top);
+  expect_quick_loops("a street, with the base over the top", sound_ms);
+  assert(result.failed.circular.size == 1 && result.failed.circular.data[0].notes.size == 5);
+}
+
 int main(int argc, char **argv) {
   count = argc > 1 ? strtoul(argv[1], NULL, 10) : 10000;
   assert(count >= 1000 && count % WIDTH == 0);
@@ -141,4 +178,5 @@ int main(int argc, char **argv) {
 
   sites_with_a_sequence();
   circular_sites();
+  one_wrong_note_around_a_street();
 }
