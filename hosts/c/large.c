@@ -166,6 +166,48 @@ static void one_wrong_note_around_a_street(void) {
   assert(result.failed.circular.size == 1 && result.failed.circular.data[0].notes.size == 5);
 }
 
+// Fills the contexts from `top` to `base` with phases of random sizes, each between two floors.
+// A phase is any number of short stacks, side by side.
+static void random_phases(size_t top, size_t base) {
+  size_t widest = 1 + (base - top) / (1 + random_below(3));
+  for (size_t upper = top, lower; upper < base; upper = lower) {
+    lower = upper + 1 + random_below(widest);
+    if (lower > base) lower = base;
+
+    size_t last = upper, height = 1 + random_below(3);
+    for (size_t i = upper + 1; i < lower; i++) {
+      above(last, i);
+      last = random_below(height) ? i : upper;
+      if (last == upper) above(i, lower);
+    }
+    above(last, lower);
+  }
+}
+
+static void shuffle_notes(void) {
+  for (size_t i = 1; i < note_count; i++) {
+    size_t j = random_below(i + 1);
+    harris_Note moved = notes[i];
+    notes[i] = notes[j];
+    notes[j] = moved;
+  }
+}
+
+// Each site has its base noted over its top. Every other one also has notes repeated upside down.
+static void mistakes_around_wide_layers(void) {
+  for (int site = 0; site < 8; site++) {
+    random_phases(0, count - 1);
+    shuffle_notes();
+    double sound_ms = best_time(harris_SequenceOrProblem_ok);
+
+    size_t reversed = site % 2 ? random_below(note_count) : 0;
+    for (size_t i = 0; i < reversed; i++) above(notes[i].object, notes[i].subject);
+    above(count - 1, 0);
+    shuffle_notes();
+    expect_quick_loops("wide phases, with mistakes", sound_ms);
+  }
+}
+
 int main(int argc, char **argv) {
   count = argc > 1 ? strtoul(argv[1], NULL, 10) : 10000;
   assert(count >= 1000 && count % WIDTH == 0);
@@ -179,4 +221,5 @@ int main(int argc, char **argv) {
   sites_with_a_sequence();
   circular_sites();
   one_wrong_note_around_a_street();
+  mistakes_around_wide_layers();
 }
