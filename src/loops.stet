@@ -61,10 +61,12 @@ pub fn find_loops(records: Records) -> List<Loop> {
   var finder = Finder.new(trails, records.notes.size), loops = List<Loop>()
 
   // Two notes that flatly contradict each other are the easiest to check, so they're paired first.
+  var partners = Partners.of(trails, finder.bounds)
   for step in orders {
     invariant finder.fits(trails) and are_used_up(loops, finder.bounds.is_left_out, records.notes)
+    invariant partners.are_in(trails)
 
-    if finder.bounds.is_open(step) and finder.shortest_through(trails, step, 1) is some(steps) {
+    if partners.flat_contradiction(trails, finder.bounds, step) is some(steps) {
       use_up(steps, trails, records, edit finder.bounds, edit loops)
     }
   }
@@ -155,6 +157,60 @@ fn use_up(
 
   prove found.is_in(records.notes)
   loops.push(found)
+}
+
+// The steps that could still be paired, by their two ends, and with the earliest note last. To
+// search for a partner instead would go through all of a wide layer's notes for each one that leads
+// to it.
+type Partners { steps_between: Map<(u32, u32), List<Step>> }
+
+spec fn Partners.are_in(self, trails: Trails) -> Bool {
+  every ends, steps in @steps_between {
+    every step in steps {
+      trails.steps.has(step) and step.from == ends.0 and step.to == ends.1
+    }
+  }
+}
+
+fn Partners.of(trails: Trails, bounds: Bounds) -> Partners {
+  proved require bounds.fit(trails)
+  claim result.are_in(trails)
+
+  var partners = Partners { steps_between: Map() }
+  for step in reverse trails.steps {
+    invariant partners.are_in(trails)
+
+    if bounds.is_open(step) {
+      partners.steps_between.get_or_insert((step.from, step.to), []).push(step)
+    }
+  }
+
+  partners
+}
+
+// Returns the loop that a step makes by itself, or with the first unused note that leads straight
+// back.
+fn Partners.flat_contradiction(
+  edit self,
+  trails: Trails,
+  bounds: Bounds,
+  step: Step,
+) -> List<Step>? {
+  proved require @are_in(trails) and bounds.fit(trails) and trails.steps.has(step)
+  claim never panics
+  claim terminates
+  claim @are_in(trails)
+  claim if result is some(steps) { go_round(steps, trails, bounds) and steps[0] == step }
+
+  if not bounds.is_open(step) { return none }
+  if step.from == step.to { return [step] }
+
+  edit ways_back = @steps_between.get((step.to, step.from)) else return none
+  while ways_back.pop() is some(back) {
+    if bounds.is_open(back) { return [step, back] }
+  }
+
+  none
 }
 
 type Finder {
