@@ -208,6 +208,20 @@ static void mistakes_around_wide_layers(void) {
   }
 }
 
+static void one_wrong_note_in_each_pit(void) {
+  for (size_t top = 0; top < count; top += 4) {
+    for (size_t fill = top + 1; fill < top + 3; fill++) {
+      above(top, fill);
+      above(fill, top + 3);
+    }
+  }
+
+  double sound_ms = best_time(harris_SequenceOrProblem_ok);
+  for (size_t top = 0; top < count; top += 4) above(top + 3, top);
+  expect_quick_loops("pits, each with a wrong note", sound_ms);
+  assert(result.failed.circular.size == count / 4);
+}
+
 int main(int argc, char **argv) {
   count = argc > 1 ? strtoul(argv[1], NULL, 10) : 10000;
   assert(count >= 1000 && count % WIDTH == 0);
@@ -222,4 +236,5 @@ int main(int argc, char **argv) {
   circular_sites();
   one_wrong_note_around_a_street();
   mistakes_around_wide_layers();
+  one_wrong_note_in_each_pit();
 }
