@@ -222,6 +222,27 @@ static void one_wrong_note_in_each_pit(void) {
   assert(result.failed.circular.size == count / 4);
 }
 
+// Each site is a stack of small areas of random shapes, and most have their base noted over their top.
+static void many_separate_mistakes(void) {
+  for (size_t area = 4; area <= 64; area *= 2) {
+    for (size_t top = 0; top + area <= count; top += area) {
+      random_phases(top, top + area - 1);
+      if (top > 0) above(top - 1, top);
+    }
+    double sound_ms = best_time(harris_SequenceOrProblem_ok);
+
+    size_t mistakes = 0;
+    for (size_t top = 0; top + area <= count; top += area) {
+      if (random_below(4) == 0) continue;
+      above(top + area - 1, top);
+      mistakes++;
+    }
+    shuffle_notes();
+    expect_quick_loops("small areas, with a wrong note each", sound_ms);
+    assert(result.failed.circular.size == mistakes);
+  }
+}
+
 int main(int argc, char **argv) {
   count = argc > 1 ? strtoul(argv[1], NULL, 10) : 10000;
   assert(count >= 1000 && count % WIDTH == 0);
@@ -237,4 +258,5 @@ int main(int argc, char **argv) {
   one_wrong_note_around_a_street();
   mistakes_around_wide_layers();
   one_wrong_note_in_each_pit();
+  many_separate_mistakes();
 }
