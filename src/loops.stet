@@ -215,8 +215,11 @@ fn Partners.flat_contradiction(
 
 type Finder {
   // It leaves out the notes that are used, and its areas are the tangles. Those come apart as notes
-  // are used, but are only worked out again when they've led to a search that found nothing.
+  // are used, which leads to searches that find nothing.
   bounds: Bounds,
+  // How many more steps such searches may try before the tangles are worked out again. That takes a
+  // pass over the whole site, so it waits until they've wasted as much.
+  spare_steps: Size,
   search: Search,
   weighted_search: graph.Search,
 }
@@ -229,6 +232,7 @@ fn Finder.new(trails: Trails, note_count: Size) -> Finder {
   is_left_out = List.filled(note_count, false)
   Finder {
     bounds: Bounds { area_of: trails.tangles(is_left_out), is_left_out },
+    spare_steps: trails.steps.size,
     search: Search.new(trails),
     weighted_search: graph.Search.new(trails.context_count),
   }
@@ -256,11 +260,28 @@ fn Finder.next_loop(edit self, trails: Trails, notes: [Note], step: Step) -> Lis
   proof settled_by_bounds(step, trails, @bounds)
   if not @bounds.is_open(step) { return none }
   first = @shortest_through(trails, step, Int.max_value()) else {
-    @bounds.area_of = trails.tangles(@bounds.is_left_out)
+    @count_wasted_search(trails)
     return none
   }
 
   @shortened(trails, notes, first)
+}
+
+fn Finder.count_wasted_search(edit self, trails: Trails) {
+  proved require @fits(trails) and @search.is_sound(trails, @bounds)
+  claim never panics
+  claim @fits(trails) and @bounds.is_left_out == old @bounds.is_left_out
+
+  for at in @search.contexts_reached() {
+    tried = trails.steps_from[at].size
+    if tried > @spare_steps {
+      @bounds.area_of = trails.tangles(@bounds.is_left_out)
+      @spare_steps = trails.steps.size
+      return
+    }
+
+    @spare_steps -= tried
+  }
 }
 
 // Returns the shortest loop that begins with `first`, if there's one with at most `max_more`
@@ -268,7 +289,7 @@ fn Finder.next_loop(edit self, trails: Trails, notes: [Note], step: Step) -> Lis
 fn Finder.shortest_through(edit self, trails: Trails, first: Step, max_more: Int) -> List<Step>? {
   proved require @fits(trails) and trails.steps.has(first)
   claim never panics
-  claim @fits(trails) and @bounds == old @bounds
+  claim @fits(trails) and @bounds == old @bounds and @search.is_sound(trails, @bounds)
   claim if result is some(steps) {
     steps.size > 0
       and steps[0] == first

@@ -31,6 +31,12 @@ pub fn Search.has_reached(self, at: Size) -> Bool {
   at == @start or (@arrivals.get(@place_of[at]) is some(step) and step.to == at)
 }
 
+pub fn Search.contexts_reached(self) -> List<Size> {
+  var contexts: List<Size> = [@start]
+  for step in @arrivals { contexts.push(step.to) }
+  contexts
+}
+
 // Whether each context was reached once, by an allowed step from one that was reached before it.
 pub spec fn Search.is_sound(self, trails: Trails, bounds: Bounds) -> Bool {
   @fits(trails) and @start < trails.context_count and every place, step in @arrivals {

@@ -38,4 +38,5 @@ test "a search forgets what the one before it reached" {
   search.explore(trench(), everywhere(), 0)
   search.explore(trench(), everywhere(), 2)
   expect [0, 1, 2, 3, 4].filter(at => search.has_reached(at)) == [2, 3, 4]
+  expect search.contexts_reached() == [2, 3, 4]
 }
