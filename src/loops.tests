@@ -31,6 +31,11 @@ test "one wrong note is reported once, by its shortest loop" {
   expect loop_notes(long_way + [above(1, 6), above(6, 5), above(5, 1)]) == [[4, 5, 6]]
 }
 
+test "a wrong note that two contexts are the same is reported by its shortest loop too" {
+  long_way: List<Note> = [above(1, 2), above(2, 3), above(3, 4), above(4, 5)]
+  expect loop_notes(long_way + [above(1, 6), above(6, 5), same(1, 5)]) == [[4, 5, 6]]
+}
+
 test "notes that flatly contradict each other are paired, before either goes in a longer loop" {
   notes = [above(1, 2), above(2, 3), above(3, 1), above(1, 3), above(2, 1)]
   expect loop_notes(notes) == [[0, 4], [2, 3]]
