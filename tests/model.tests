@@ -333,19 +333,35 @@ fn distance(notes: [Note], from: Context, to: Context) -> Int? {
   none
 }
 
-test "one wrong note about order is reported once, in the shortest loop that there is" {
-  var circular_count = 0
-  for seed in 0..600 {
-    var dig = random_dig(u64(seed), 24, 0)
-    (subject, object) = (dig.contexts[0], dig.contexts[1])
-    way_back = distance(dig.notes, object, subject) else continue
-    wrong = seed % (dig.notes.size + 1)
-    dig.notes.insert(wrong, Note { subject, relation: :above, object })
+// Adds a note of each kind in turn to a site that has no loop. Returns the kinds that made one.
+fn expect_shortest_loops(sound: Dig, position: Size) -> List<Relation> {
+  (subject, object) = (sound.contexts[0], sound.contexts[1])
+  wrong = position % (sound.notes.size + 1)
+  var circular = List<Relation>()
+  for relation in Relation.all {
+    note = Note { subject, relation, object }
+
+    // With no way back there's no loop, and with two, the contexts were the same already.
+    [way_back] =
+      steps(note).filter_map(((from, to)) => distance(sound.notes, to, from)) else continue
+    var dig = copy sound
+    dig.notes.insert(wrong, note)
     expect build_sequence(dig.records()) fails :circular([only])
       and only.notes.has(wrong)
       and only.notes.size == way_back + 1
-    circular_count += 1
+    circular.push(relation)
   }
 
-  expect circular_count > 50
+  circular
+}
+
+test "one wrong note of any kind is reported once, in the shortest loop that there is" {
+  set_time_limit(120s)
+  deposit_size = each(1, 3)
+  var circular = List<Relation>()
+  for seed in 0..600 {
+    circular.extend(expect_shortest_loops(random_dig(u64(seed), 24, 0, deposit_size), seed))
+  }
+
+  expect Relation.all.all(relation => circular.count(other => other == relation) > 50)
 }
