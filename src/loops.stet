@@ -106,6 +106,11 @@ fn about_order(steps: [Step], notes: [Note]) -> List<Step> {
   orders
 }
 
+// Whether any of the steps says more than that two contexts are the same.
+fn have_an_order(steps: [Step], notes: [Note]) -> Bool {
+  steps.any(step => notes.get(step.note) is some(note) and note.relation != :same_as)
+}
+
 // Whether these are true loops that share no note, and their notes are the ones that are used.
 spec fn are_used_up(loops: [Loop], is_used: [Bool], notes: [Note]) -> Bool {
   (every found in loops { found.is_in(notes) })
@@ -132,8 +137,7 @@ fn use_up(
   edit loops: List<Loop>,
 ) {
   proved require trails.follow(records) and are_used_up(loops, bounds.is_left_out, records.notes)
-  proved require go_round(steps, trails, bounds)
-    and records.notes[steps[0].note].relation != :same_as
+  proved require go_round(steps, trails, bounds) and have_an_order(steps, records.notes)
   claim never panics
   claim are_used_up(loops, bounds.is_left_out, records.notes) and bounds.are_within(old bounds)
   claim bounds.is_left_out.count(is_used => not is_used)
@@ -252,7 +256,7 @@ fn Finder.next_loop(edit self, trails: Trails, notes: [Note], step: Step) -> Lis
   claim never panics
   claim @fits(trails) and @bounds.is_left_out == old @bounds.is_left_out
   claim if result is some(steps) {
-    go_round(steps, trails, @bounds) and notes[steps[0].note].relation != :same_as
+    go_round(steps, trails, @bounds) and have_an_order(steps, notes)
   }
 
   claim if result is none { is_settled(step, trails, @bounds.is_left_out) }
@@ -316,12 +320,12 @@ fn Finder.shortest_through(edit self, trails: Trails, first: Step, max_more: Int
 // to check each note in it. So this looks for a shorter loop through each note that's suspect.
 fn Finder.shortened(edit self, trails: Trails, notes: [Note], steps: [Step]) -> List<Step> {
   proved require @fits(trails) and @bounds.is_left_out.size == notes.size
-  proved require go_round(steps, trails, @bounds) and notes[steps[0].note].relation != :same_as
+  proved require go_round(steps, trails, @bounds) and have_an_order(steps, notes)
   claim never panics
   claim @fits(trails) and @bounds == old @bounds
-  claim go_round(result, trails, old @bounds) and notes[result[0].note].relation != :same_as
+  claim go_round(result, trails, old @bounds) and have_an_order(result, notes)
 
-  suspects = about_order(@suspects(trails, steps), notes)
+  suspects = @suspects(trails, steps)
 
   // A note that has been tried can't be in a shorter loop, so it's set aside. By going backward,
   // each search soon meets one of those, and doesn't go round the whole loop again.
@@ -331,10 +335,17 @@ fn Finder.shortened(edit self, trails: Trails, notes: [Note], steps: [Step]) -> 
     invariant @fits(trails) and differ_only_in(steps, @bounds, old @bounds)
 
     // Whichever suspects are tried, the best so far is a real loop of notes that aren't used.
-    invariant go_round(best, trails, old @bounds) and notes[best[0].note].relation != :same_as
+    invariant go_round(best, trails, old @bounds) and have_an_order(best, notes)
 
-    if @shortest_through(trails, step, best.size - 2) is some(shorter) { best = shorter }
+    // It's set aside before its own search, or a "same as" would lead straight back.
     @bounds.is_left_out[step.note] = true
+    shorter = @shortest_through(trails, step, best.size - 2) else continue
+    if have_an_order(shorter, notes) {
+      best = shorter
+    } else {
+      // A ring of "same as" notes is no loop, so this note may yet be in a shorter one.
+      @bounds.is_left_out[step.note] = false
+    }
   }
 
   for at, step in steps {
