@@ -64,9 +64,10 @@ dist/c/harris.h describes every field. The library keeps no state, so any thread
 
 ## What's proved
 **Every call ends with an answer,** and never stops on a bug. That's for any site of up to a billion
-contexts and 500 million notes. The answer is `bad_record` exactly when there is one. Otherwise it's
-`circular` exactly when the notes have a loop, and a sequence when they don't. harris.stet and
-src/promises.stet have the exact wording of these promises.
+contexts and 500 million notes. The answer is `bad_record` exactly when there is one, and the record
+that it names exists and has that fault. Otherwise it's `circular` exactly when the notes have a loop,
+and a sequence when they don't. harris.stet and src/promises.stet have the exact wording of these
+promises.
 
 In a sequence:
 - Each listed context is given once, and no other is. Contexts are merged exactly when the notes say
@@ -101,7 +102,7 @@ have up to 155 contexts with any numbers, up to 100 wrong notes, and bad records
   its loop is the shortest there is
 - that each deposit is on the highest level it can be, the order of the deposits within a level, and
   the order of the contexts within a deposit
-- which bad record is named
+- that the bad record that's named is the first
 - that a conflict has no needless or repeated note
 - the C interface and the demo
 

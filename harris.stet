@@ -49,6 +49,7 @@ export fn build_sequence(records: Records) -> Sequence fails Problem {
   claim never panics
   claim terminates
   claim (fails :bad_record(_)) == not records.are_usable()
+  claim if fails :bad_record(bad) { bad.is_in(records) }
   claim if succeeds { result.merges_as_noted(records) }
   claim if succeeds { result.keeps_every_order(records) }
   claim if succeeds { result.invents_no_order(records) }

@@ -59,6 +59,24 @@ pub type BadRecord =
   | unknown_context_in_structure(Size)
   | structure_ends_before_it_begins(Size)
 
+// Whether there's a record at that position, and it has that fault.
+pub spec fn BadRecord.is_in(self, records: Records) -> Bool {
+  listed = records.contexts
+  match self {
+    :repeated_context(at) => at < listed.size and listed[..at].has(listed[at])
+    :unknown_context_in_note(at) => records.notes.get(at) is some(note)
+      and not (listed.has(note.subject) and listed.has(note.object))
+    :unknown_context_in_find(at) =>
+      records.finds.get(at) is some(find) and not find.is_intrusive and not listed.has(find.context)
+    :unknown_context_in_structure(at) =>
+      records.structures.get(at) is some(structure) and not listed.has(structure.context)
+    :structure_ends_before_it_begins(at) => records.structures.get(at) is some(structure)
+      and structure.earliest is some(first)
+      and structure.latest is some(last)
+      and last < first
+  }
+}
+
 // Whether each context is listed once, and the other records name only those and make sense.
 pub spec fn Records.are_usable(self) -> Bool {
   are_distinct(@contexts)
@@ -92,6 +110,7 @@ pub fn Records.are_few_enough(self) -> Bool {
 // of the pen, and taking it as a new one would silently lose the order that was meant.
 pub fn Records.validate(self) fails BadRecord {
   claim succeeds == @are_usable()
+  claim if fails BadRecord(bad) { bad.is_in(self) }
 
   var listed = Set<Context>()
   for at, context in @contexts {
