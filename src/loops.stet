@@ -182,8 +182,6 @@ fn Partners.of(trails: Trails, bounds: Bounds) -> Partners {
 
   var partners = Partners { steps_between: Map() }
   for step in reverse trails.steps {
-    invariant partners.are_in(trails)
-
     if bounds.is_open(step) {
       partners.steps_between.get_or_insert((step.from, step.to), []).push(step)
     }

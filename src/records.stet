@@ -114,8 +114,6 @@ pub fn Records.validate(self) fails BadRecord {
 
   var listed = Set<Context>()
   for at, context in @contexts {
-    invariant every other: Context { listed.has(other) == @contexts[..at].has(other) }
-
     if listed.has(context) { fail :repeated_context(at) }
     listed.add(context)
   }

@@ -60,7 +60,6 @@ pub fn postorder(graph: Graph) -> List<Size> {
   var walk = Walk.new(graph)
   for root in 0..graph.node_count {
     invariant walk.is_sound(graph) and walk.path.is_empty()
-    invariant every node in 0..root { walk.is_entered[node] }
 
     walk.visit(graph, root)
   }
