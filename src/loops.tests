@@ -36,6 +36,13 @@ test "a wrong note that two contexts are the same is reported by its shortest lo
   expect loop_notes(long_way + [above(1, 6), above(6, 5), same(1, 5)]) == [[4, 5, 6]]
 }
 
+test "a ring of notes that only merge isn't taken for a shorter loop" {
+  round: List<Note> = [above(4, 7), above(7, 1), same(1, 2), same(2, 3), same(3, 4)]
+  notes = round + [same(1, 5), same(5, 3), same(2, 6), same(6, 4)]
+  expect find_loops(site([1, 2, 3, 4, 5, 6, 7], notes))
+    == [Loop { notes: [0, 1, 2, 3, 4], contexts: [4, 7, 1, 2, 3] }]
+}
+
 test "notes that flatly contradict each other are paired, before either goes in a longer loop" {
   notes = [above(1, 2), above(2, 3), above(3, 1), above(1, 3), above(2, 1)]
   expect loop_notes(notes) == [[0, 4], [2, 3]]
