@@ -51,7 +51,7 @@ int main(void) {
 | You get | Which is |
 |-|-|
 | `ok.deposits` | The boxes, level by level from the top, each with its contexts, `not_before` and `not_after`. A limit has a year and its source |
-| `ok.deposit_of` | Each context's deposit |
+| `ok.deposit_of` | Each context's deposit, as a `key` and a `value`. They aren't in the order of your array |
 | `ok.links` | The lines between the boxes, each with a note that records it |
 | `ok.conflicts` | Structures that seal something later than themselves, each with what's too late and the notes between them |
 | `failed.circular` | In place of a sequence, the loops in the notes. They share no note, so each needs its own correction |
@@ -98,15 +98,16 @@ values that exist, such as one of the five relations. If not, the call stops.
 
 **Only tested,** by examples or against a slow model on over four thousand generated sites. Those
 have up to 155 contexts with any numbers, up to 100 wrong notes, and bad records of every kind.
-- that a loop visits no context twice, and that when one wrong note about order is the only mistake,
-  its loop is the shortest there is
+- that a loop visits no context twice, and that when one wrong note is the only mistake, its loop
+  is the shortest there is
 - that each deposit is on the highest level it can be, the order of the deposits within a level, and
   the order of the contexts within a deposit
 - that the bad record that's named is the first
 - that a conflict has no needless or repeated note
 - the C interface and the demo
 
-How long a call takes is only measured.
+No limit on time is proved. A test checks that mistakes around a wide layer, and many separate ones,
+take at most eight times as long to find as the sound site takes to sequence.
 
 ## Speed
 hosts/c/large.c times the library. These are for about three notes to a context.
@@ -116,6 +117,10 @@ hosts/c/large.c times the library. These are for about three notes to a context.
 | Sound, with a find in each context | 0.02 s | 1 s |
 | With 100 wild notes that make loops | 0.2 s | 3 s |
 | Every note at random, which makes thousands of loops | 2 s | minutes |
+
+Separate mistakes are quick to find, however many there are. But where loops overlap, each can cost
+a search of them all, and so can each note of a loop that's thousands of layers deep. The time then
+grows with the square of the site's size. It does for a sound site too, though far more slowly.
 
 ## Where things are
 | Path | What it has |
