@@ -1,25 +1,7 @@
 # Notes
 
 ## Open questions
-SPEC.md is silent on these. Each says what the library does for now.
-
-- **Should a site with a loop still get a diagram?** It doesn't. No sequence can keep every order in
-  a loop, and dropping a note would be a guess, so the call returns the loops and nothing else.
-- **Should a site whose dates conflict still get them?** It does. The order doesn't depend on dates,
-  so the sequence comes back with the conflicts beside it, and the deposits concerned have a range
-  that ends before it begins. A find that's too late still dates the deposits above the structure,
-  whose ranges may look sound.
-- **Should a conflict name every structure that a find is too late for?** It's listed once, under the
-  one with the earliest `latest` year. The others only appear in a conflict if it remains once that
-  one is corrected. Naming them all would give one stray coin a conflict for each floor above it.
-- **Should a relation that's written on both context sheets count as one note?** It counts as two.
-  So if it's wrong there can be two loops, and they needn't be the shortest. Counting it once would
-  give one short loop, but that would name only one of the two notes that need correcting.
-- **Should a site with thousands of overlapping loops get them all?** It does, which takes up to
-  about 3 s for the 10,000-context sites that were tried. Stopping at the first hundred would be
-  quicker, but would leave some mistakes unreported.
-- **Can a find give a latest date?** No. An old coin can be dropped or dug up again at any later
-  time, so only a dated structure says how late a deposit can be.
+None.
 
 ## Rules that must always hold
 1. Every order that we recorded is still in the simplified sequence.
@@ -31,17 +13,44 @@ SPEC.md is silent on these. Each says what the library does for now.
 6. A circular sequence is always reported, with notes of ours that really form the loop.
 7. A find or a structure that's too late for a structure in or above its deposit is always reported,
    and no other is.
+8. A draft keeps every note that it doesn't list as set aside, and no link, merge, date or conflict
+   rests on one that it does. Rules 1 to 5 and 7 hold for a draft over the notes that it kept.
+9. Only notes of a reported loop are set aside, and each reported loop is real.
+10. If dropping one statement from each reported loop would clear the site, those statements are all
+    named as suspects and set aside.
 
 ## Other rules
 - Years are only compared, so the caller chooses the calendar. The demo writes 44 BC as -44.
 - Both ends of a range are included, so a coin of 130 under a floor that was built by 130 is no conflict.
 - A structure's dates are those of its building, and not of its use.
+- A find gives no latest date, since an old coin can be dropped or dug up again at any later time.
+- A site whose dates conflict still gets its sequence. A find that's too late still dates the
+  deposits above the structure, whose ranges may look sound.
+- A late find is listed under one structure, the one with the earliest `latest` year.
 - An intrusive find is ignored entirely, so its context needn't be listed.
 - A context that's noted as the same as itself is harmless. One that's noted as above itself, or above
   a context that's the same deposit, is a loop.
 - A deposit is one level below the lowest of those over it, so one with no notes is on level 0.
 - If several sources give the same limit, one in the deposit itself is named.
-- Of loops that share a note, only one is reported, so correcting it can reveal another.
+- `build_sequence` gives no diagram for a site with a loop, and counts each note separately. So a
+  wrong relation that's on both context sheets can give two loops, and they needn't be the shortest.
+- Of loops that share a note, or in a draft a statement, only one is reported, so correcting it can
+  reveal another. Loops aren't cut off at any count.
 - A bad record is reported before any loop.
 - The graph library that it uses holds 2^30 contexts and 2^30 notes, where "same as" counts twice.
   More stop the call, even if a record is bad.
+
+### Drafts
+- A draft treats bad records and the size limit as `build_sequence` does, and otherwise always
+  has a sequence.
+- Notes that say the same thing of the same two contexts are one statement, which is kept or set
+  aside whole. Context numbers decide this, and not deposits.
+- Where one wrong statement is the only mistake, there's one loop, the shortest there is.
+- A statement of a reported loop is a suspect exactly when the site would have no loop without it and
+  without all the statements of the other reported loops.
+- Each loop's suspects are set aside, or all its statements if it has none. If that would still leave
+  a loop, every statement of every reported loop is set aside instead. A draft never chooses among
+  suspects.
+- The sequence is what `build_sequence` would give without the notes that are set aside, except that
+  positions still refer to the caller's whole array. Every context stays.
+- An ordinary site of 10,000 contexts with twenty slips takes a second at most.
