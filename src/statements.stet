@@ -2,9 +2,15 @@
 // would otherwise make two loops, or a loop that names only one of the two notes to correct.
 import ./loops { Loop, find_loops }
 import ./records { Context, Note, Records }
+import ./suspects { find_suspects }
 
-// All the notes that say the same thing of the same two contexts, by position and in rising order.
-pub data Statement { notes: List<Size> }
+// One step of a loop in a draft.
+pub data Statement {
+  // All the notes that say this same thing of the same two contexts, in rising order.
+  notes: List<Size>,
+  // Whether the site would have no loop without this, and without the other reported loops.
+  is_suspect: Bool,
+}
 
 // Statements that together put a context over itself, so at least one of them is wrong.
 pub data DraftLoop {
@@ -16,9 +22,15 @@ pub data DraftLoop {
 // Returns loops that have no statement in common, and without which there would be no loop.
 pub fn find_draft_loops(records: Records) -> List<DraftLoop> {
   (wordings, notes_of) = group_notes(records.notes)
+  restated = Records { ..records, notes: wordings }
+  plain_loops = find_loops(restated)
+  suspects = find_suspects(restated, plain_loops)
   var loops = List<DraftLoop>()
-  for found in find_loops(Records { ..records, notes: wordings }) {
-    statements = found.notes.map(at => Statement { notes: notes_of[wordings[at]] })
+  for found in plain_loops {
+    statements = found.notes.map(at => {
+      Statement { notes: notes_of[wordings[at]], is_suspect: suspects.has(at) }
+    })
+
     loops.push(DraftLoop { statements, contexts: found.contexts })
   }
 

@@ -33,3 +33,12 @@ test "a slip that's on both sheets makes one loop, which is the shortest" {
 test "repeated notes are no loop" {
   expect loop_statements([above(1, 2), above(1, 2), same(2, 3), same(3, 2)]) == []
 }
+
+test "a statement is a suspect as a whole, though neither of its notes would clear the loop" {
+  notes = [above(1, 2), above(1, 3), above(3, 2), above(2, 1), above(2, 1)]
+  statements = [
+    Statement { notes: [0], is_suspect: false },
+    Statement { notes: [3, 4], is_suspect: true },
+  ]
+  expect find_draft_loops(site([1, 2, 3], notes)) == [DraftLoop { statements, contexts: [1, 2] }]
+}
