@@ -10,6 +10,9 @@ import ./src/links {
 import ./src/loops { Loop, find_loops, leave_no_loop, loop_has_no_ranking, share_no_note }
 import ./src/merging { is_grouping, noted_as_same }
 import ./src/records { BadRecord, Context, Records, are_distinct }
+import ./src/selection { leave_out }
+import ./src/set_aside { notes_to_set_aside }
+import ./src/statements { DraftLoop, find_draft_loops }
 
 // One box of the diagram.
 pub data Deposit {
@@ -122,4 +125,44 @@ fn describe_deposits(layout: Layout, not_before: [Limit?], not_after: [Limit?]) 
   }
 
   deposits
+}
+
+// A sequence to work from while the notes that make loops are being checked.
+pub data Draft {
+  // What `build_sequence` gives without the notes that are set aside. It has every context, and
+  // names a note by its position among all those that were passed.
+  sequence: Sequence,
+  // No two have a statement in common, and any loop in the notes shares one with one of these.
+  loops: List<DraftLoop>,
+  // The notes that the sequence doesn't use, in rising order. They're those of each loop's
+  // suspects, or of the whole loop if it has none. If that would leave a loop, they're those of
+  // every loop.
+  set_aside: List<Size>,
+}
+
+// Works out a sequence even if the notes have loops, and names the notes to check. A wrong note may
+// be kept if it closes no loop, or if there are more mistakes than loops.
+// It has the same limits as `build_sequence`, and keeps nothing either.
+export fn build_draft(records: Records) -> Draft fails BadRecord {
+  require records.are_few_enough()
+
+  records.validate()
+  loops = find_draft_loops(records)
+  set_aside = notes_to_set_aside(records, loops)
+  kept = leave_out(records.notes, Set.of(set_aside))
+  sequence = build_sequence(Records { ..records, notes: kept.notes }) catch _ {
+    panic("the notes that are kept have no loop")
+  }
+
+  Draft { sequence: sequence.with_notes_at(kept.positions), loops, set_aside }
+}
+
+// Names each note by its item of `positions` instead.
+fn Sequence.with_notes_at(take self, positions: [Size]) -> Sequence {
+  links = @links.map(link => Link { ..link, note: positions[link.note] })
+  conflicts = @conflicts.map(conflict => {
+    Conflict { ..conflict, notes: conflict.notes.map(note => positions[note]) }
+  })
+
+  Sequence { ..self, links, conflicts }
 }

@@ -1,0 +1,154 @@
+// Drafts of small sites whose answers were worked out by hand.
+import /harris { Draft, build_draft, build_sequence }
+import /src/helpers { above, coin, intrusive_coin, same, site, wall }
+import /src/records { Note }
+
+// Each loop's statements, or just its suspects. They're sorted, as a loop may begin at any step.
+fn statements(draft: Draft, only_suspects: Bool = false) -> List<List<List<Size>>> {
+  draft.loops
+    .map(found => {
+      wanted = found.statements.filter(statement => statement.is_suspect or not only_suspects)
+      wanted.map(statement => statement.notes).sorted()
+    })
+    .sorted()
+}
+
+fn suspects(draft: Draft) -> List<List<List<Size>>> { statements(draft, only_suspects: true) }
+
+// Each link's upper context, lower context and note. A deposit is named by its first context.
+fn links(draft: Draft) -> List<(Int, Int, Size)> {
+  deposits = draft.sequence.deposits
+  draft.sequence.links.map(
+    link => (deposits[link.upper].contexts[0], deposits[link.lower].contexts[0], link.note)
+  )
+}
+
+fn levels(draft: Draft, contexts: [Int]) -> List<Size> {
+  contexts.map(context => draft.sequence.deposits[draft.sequence.deposit_of[context]].level)
+}
+
+fn earliest_years(draft: Draft, contexts: [Int]) -> List<Int?> {
+  contexts.map(
+    context => draft.sequence.deposits[draft.sequence.deposit_of[context]].not_before?.year
+  )
+}
+
+test "a slip on both sheets" {
+  notes = [
+    above(1, 2),
+    above(2, 5),
+    above(1, 3),
+    above(3, 4),
+    above(4, 5),
+    Note { subject: 5, relation: :cuts, object: 1 },
+    Note { subject: 1, relation: :below, object: 5 },
+  ]
+  finds = [coin(5, 98)]
+  records = site([1, 2, 3, 4, 5], notes, finds)
+  draft = build_draft(records)
+  expect statements(draft) == [[[0], [1], [5, 6]]] and draft.loops[0].contexts == [1, 2, 5]
+  expect suspects(draft) == [[[5, 6]]] and draft.set_aside == [5, 6]
+  expect levels(draft, records.contexts) == [0, 1, 1, 2, 3]
+  expect earliest_years(draft, records.contexts) == [98, 98, 98, 98, 98]
+  expect build_sequence(records) fails :circular([_, _])
+}
+
+test "nothing to choose between" {
+  notes = [above(1, 2), above(2, 3), above(3, 1), above(3, 4)]
+  draft = build_draft(site([1, 2, 3, 4], notes, [coin(4, 200)]))
+  expect suspects(draft) == [[[0], [1], [2]]] and draft.set_aside == [0, 1, 2]
+  expect links(draft) == [(3, 4, 3)]
+  expect earliest_years(draft, [1, 2, 3, 4]) == [none, none, 200, 200]
+}
+
+test "a wrong \"same as\", and dates" {
+  notes = [same(1, 4), same(4, 1), above(1, 2), above(2, 4), above(1, 3), above(3, 5), above(5, 4)]
+  finds = [coin(2, 130), intrusive_coin(4, 400)]
+  draft = build_draft(site([1, 2, 3, 4, 5], notes, finds, [wall(1, none, 100)]))
+  expect statements(draft) == [[[0, 1], [2], [3]]] and suspects(draft) == [[[0, 1]]]
+  expect draft.sequence.deposits.map(deposit => deposit.not_after?.year)
+    == [100, 100, 100, 100, 100]
+  expect earliest_years(draft, [1, 2, 3, 4, 5]) == [130, 130, none, none, none]
+  expect draft.sequence.conflicts is [conflict]
+    and conflict.too_late is [item]
+    and item.limit.source == :find(0)
+    and conflict.notes == [2]
+}
+
+test "two mistakes that touch" {
+  notes = [
+    above(1, 2),
+    above(2, 1),
+    above(2, 3),
+    above(3, 2),
+    above(1, 4),
+    above(4, 2),
+    above(2, 5),
+    above(5, 3),
+  ]
+  draft = build_draft(site([1, 2, 3, 4, 5], notes))
+  expect suspects(draft) == [[[1]], [[3]]]
+  expect links(draft) == [(1, 4, 4), (4, 2, 5), (2, 5, 6), (5, 3, 7)]
+}
+
+test "no suspect" {
+  notes = [
+    above(1, 2),
+    above(3, 4),
+    above(5, 6),
+    above(2, 3),
+    above(2, 5),
+    above(4, 1),
+    above(4, 5),
+    above(6, 1),
+    above(6, 3),
+  ]
+  draft = build_draft(site([1, 2, 3, 4, 5, 6], notes))
+  expect suspects(draft) == [[]]
+  expect draft.set_aside == statements(draft)[0].flat_map(statement => statement)
+}
+
+test "statements go by context" {
+  draft = build_draft(site([1, 2, 3], [same(1, 2), above(3, 1), above(3, 2), above(2, 3)]))
+  expect statements(draft) == [[[2], [3]]] and suspects(draft) == [[[3]]]
+  expect draft.sequence.deposits.map(deposit => deposit.contexts) == [[3], [1, 2]]
+  expect links(draft) == [(3, 1, 1)]
+}
+
+test "the suspects aren't enough" {
+  notes = [
+    above(1, 3),
+    above(2, 4),
+    above(5, 1),
+    above(3, 2),
+    above(1, 4),
+    above(3, 5),
+    above(4, 3),
+    same(5, 4),
+    above(5, 2),
+  ]
+  draft = build_draft(site([1, 2, 3, 4, 5], notes))
+
+  // Other loops would be right too, but it's these that leave notes 5, 6 and 7 as a loop.
+  expect statements(draft) == [[[0], [2], [5]], [[1], [3], [6]]]
+  expect suspects(draft) == [[[1]], [[2]]] and draft.set_aside == [0, 1, 2, 3, 5, 6]
+  expect links(draft).map(link => link.2).sorted() == [4, 8]
+}
+
+const edges: List<Note> = [above(1, 1), same(1, 1), above(1, 2)]
+
+test "a context that's above itself is its own suspect" {
+  draft = build_draft(site([1, 2], edges))
+  expect statements(draft) == [[[0]]] and suspects(draft) == [[[0]]]
+  expect links(draft) == [(1, 2, 2)]
+}
+
+test "with no loop, nothing is set aside" {
+  records = site([1, 2], edges[1..])
+  expect build_draft(records)
+    == Draft { sequence: build_sequence(records), loops: [], set_aside: [] }
+}
+
+test "a bad record is reported in place of a draft" {
+  expect build_draft(site([1, 2], edges + [above(2, 9)])) fails :unknown_context_in_note(3)
+}
