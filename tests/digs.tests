@@ -108,3 +108,18 @@ pub fn Dig.add_slips(edit self, seed: u64, count: Size) {
     }
   }
 }
+
+// Writes most notes again, as they might be on the other context's sheet.
+pub fn Dig.fill_in_both_sheets(edit self, seed: u64) {
+  var rng = random.new(seed)
+  for note in copy @notes {
+    relations: List<Relation> = match note.relation {
+      :above | :cuts => [:below, :cut_by]
+      :below | :cut_by => [:above, :cuts]
+      :same_as => [:same_as]
+    }
+
+    other = Note { subject: note.object, relation: pick(edit rng, relations), object: note.subject }
+    if rng.below(4) > 0 { @notes.insert(rng.below(@notes.size + 1), other) }
+  }
+}

@@ -9,7 +9,7 @@ import ./digs { Dig, random_dig }
 type Model { at_or_under: Map<Context, Set<Context>> }
 
 // The ways that a note can be followed without going upward.
-fn steps(note: Note) -> List<(Context, Context)> {
+pub fn steps(note: Note) -> List<(Context, Context)> {
   match note.relation {
     :above | :cuts => [(note.subject, note.object)]
     :below | :cut_by => [(note.object, note.subject)]
@@ -42,6 +42,10 @@ fn Model.is_over(self, a: Context, b: Context) -> Bool {
 
 fn Model.is_circular(self, notes: [Note]) -> Bool {
   notes.any(note => note.relation != :same_as and @is_same(note.subject, note.object))
+}
+
+pub fn has_loop(contexts: [Context], notes: [Note]) -> Bool {
+  Model.of(contexts, notes).is_circular(notes)
 }
 
 fn expect_order(records: Records, model: Model, sequence: Sequence) {
@@ -203,7 +207,7 @@ fn expect_loops(records: Records, loops: [Loop]) {
 }
 
 // Every record that can't be used, in the order that they're passed.
-fn bad_records(records: Records) -> List<BadRecord> {
+pub fn bad_records(records: Records) -> List<BadRecord> {
   listed = records.contexts
   var bad = List<BadRecord>()
   for at, context in listed {
@@ -232,7 +236,7 @@ fn bad_records(records: Records) -> List<BadRecord> {
 }
 
 // Returns the kind of answer, so that a test can see that its sites aren't all alike.
-fn expect_agreement(records: Records) -> ignorable Text {
+pub fn expect_agreement(records: Records) -> ignorable Text {
   if bad_records(records).first() is some(first) {
     expect build_sequence(records) fails :bad_record(named) and named == first
     return "{first}".cut('(').0
@@ -323,7 +327,7 @@ test "any notes at all agree with the model" (written: List<(Few, Relation, Few)
 }
 
 // The fewest notes that lead from one context to another.
-fn distance(notes: [Note], from: Context, to: Context) -> Int? {
+pub fn distance(notes: [Note], from: Context, to: Context) -> Int? {
   var reached = Set.of([from])
   for count in 0..=notes.size {
     if reached.has(to) { return count }
