@@ -17,6 +17,7 @@ static harris_Find *finds;
 static harris_Structure *structures;
 static harris_Heap heap;
 static harris_SequenceOrProblem result;
+static harris_DraftOrBadRecord draft;
 
 static size_t random_below(size_t limit) {
   static uint64_t state = 1;
@@ -45,27 +46,43 @@ static void interleaved_rows(void) {
   }
 }
 
-// Passes the records to the library, and returns the milliseconds of processor time that it took.
-static double call(int expected_kind) {
+// Frees the last answer, and returns the records to pass for the next.
+static harris_Records prepare_call(void) {
   harris_free_heap(&heap);
   heap = (harris_Heap){0};
-  harris_Records records = {
+  return (harris_Records){
     .contexts = {contexts, count},
     .notes = {notes, note_count},
     .finds = {finds, find_count},
     .structures = {structures, structure_count},
   };
+}
 
+// Passes the records to the library, and returns the milliseconds of processor time that it took.
+static double call(int expected_kind) {
+  harris_Records records = prepare_call();
   clock_t start = clock();
   assert(harris_try_build_sequence(&heap, &records, &result) == harris_RETURNED);
   assert(result.kind == expected_kind);
   return 1000.0 * (clock() - start) / CLOCKS_PER_SEC;
 }
 
-// Prints a site's time, and empties the records for the next.
-static void finish(const char *name, double ms) {
+static double call_for_draft(void) {
+  harris_Records records = prepare_call();
+  clock_t start = clock();
+  assert(harris_try_build_draft(&heap, &records, &draft) == harris_RETURNED);
+  assert(draft.kind == harris_DraftOrBadRecord_ok && draft.ok.sequence.deposit_of.size == count);
+  return 1000.0 * (clock() - start) / CLOCKS_PER_SEC;
+}
+
+static void print_time(const char *name, double ms) {
   printf("%-36s %8zu notes %8.0f ms\n", name, note_count, ms);
   fflush(stdout);
+}
+
+// Prints a site's time, and empties the records for the next.
+static void finish(const char *name, double ms) {
+  print_time(name, ms);
   note_count = find_count = structure_count = 0;
 }
 
@@ -75,6 +92,7 @@ static const harris_Sequence *sequence(const char *name) {
 }
 
 static const harris_LoopList *loops(const char *name) {
+  print_time("a draft of the next site", call_for_draft());
   finish(name, call(harris_SequenceOrProblem_failed));
   assert(result.failed.kind == harris_Problem_circular);
   return &result.failed.circular;
@@ -152,6 +170,22 @@ static void expect_quick_loops(const char *name, double sound_ms) {
   assert(ms < 8 * sound_ms);
 }
 
+static double best_draft_time(void) {
+  double best = call_for_draft();
+  for (int i = 0; i < 2; i++) {
+    double ms = call_for_draft();
+    if (ms < best) best = ms;
+  }
+  return best;
+}
+
+// A pass over the whole site for each loop's suspects would take hundreds of times as long.
+static void expect_quick_draft(size_t loop_count, double sound_ms) {
+  double ms = best_draft_time();
+  print_time("a draft of the next site", ms);
+  assert(draft.ok.loops.size == loop_count && ms < 20 * sound_ms);
+}
+
 static void one_wrong_note_around_a_street(void) {
   size_t top = 0, street = count / 2, base = count - 1;
   for (size_t i = top + 1; i < base; i++) {
@@ -162,6 +196,7 @@ static void one_wrong_note_around_a_street(void) {
 
   double sound_ms = best_time(harris_SequenceOrProblem_ok);
   above(base, top);
+  expect_quick_draft(1, sound_ms);
   expect_quick_loops("a street, with the base over the top", sound_ms);
   assert(result.failed.circular.size == 1 && result.failed.circular.data[0].notes.size == 5);
 }
@@ -218,6 +253,8 @@ static void one_wrong_note_in_each_pit(void) {
 
   double sound_ms = best_time(harris_SequenceOrProblem_ok);
   for (size_t top = 0; top < count; top += 4) above(top + 3, top);
+  expect_quick_draft(count / 4, sound_ms);
+  assert(draft.ok.set_aside.size == count / 4);
   expect_quick_loops("pits, each with a wrong note", sound_ms);
   assert(result.failed.circular.size == count / 4);
 }
@@ -238,8 +275,55 @@ static void many_separate_mistakes(void) {
       mistakes++;
     }
     shuffle_notes();
+    expect_quick_draft(mistakes, sound_ms);
     expect_quick_loops("small areas, with a wrong note each", sound_ms);
     assert(result.failed.circular.size == mistakes);
+  }
+}
+
+// Rows of contexts, where each lies on the one beneath it and on two others in the next few rows.
+// A few are the same as their neighbours.
+static void ordinary_site(size_t width) {
+  for (size_t i = 0; i + width < count; i++) {
+    size_t next_row = (i / width + 1) * width;
+    above(i, i + width);
+    for (int more = 0; more < 2; more++) {
+      size_t lower = next_row + random_below(3 * width);
+      if (lower < count) above(i, lower);
+    }
+    if (i + 1 < next_row && random_below(20) == 0) note(i, harris_Relation_same_as, i + 1);
+  }
+  put_a_coin_in_each();
+  for (size_t i = 0; i < count; i += 70) date_structure(i, count - i + width);
+}
+
+static void fill_in_both_sheets(void) {
+  for (size_t i = 0, written = note_count; i < written; i++) {
+    bool is_same = notes[i].relation == harris_Relation_same_as;
+    note(notes[i].object, is_same ? harris_Relation_same_as : harris_Relation_below, notes[i].subject);
+  }
+}
+
+// The sites run from a single deep stack to a shallow field. Each slip names a context higher up.
+static void drafts_with_twenty_slips(void) {
+  size_t widths[] = {1, 2, 5, 20, 100, 500};
+  for (size_t site = 0; site < 2 * sizeof widths / sizeof *widths; site++) {
+    size_t width = widths[site / 2];
+    ordinary_site(width);
+    for (int slip = 0; slip < 20; slip++) {
+      harris_Note *wrong = &notes[random_below(note_count)];
+      wrong->object = random_below(wrong->subject + 1);
+      if (slip % 5 == 0) wrong->relation = harris_Relation_same_as;
+    }
+    fill_in_both_sheets();
+    if (site % 2) shuffle_notes();
+
+    double ms = best_draft_time();
+    char name[64];
+    snprintf(name, sizeof name, "a draft, %zu wide, with %zu loops", width, draft.ok.loops.size);
+    finish(name, ms);
+    assert(draft.ok.loops.size > 0 && draft.ok.loops.size <= 20);
+    assert(count > 10000 || ms < 1000);
   }
 }
 
@@ -259,4 +343,5 @@ int main(int argc, char **argv) {
   mistakes_around_wide_layers();
   one_wrong_note_in_each_pit();
   many_separate_mistakes();
+  drafts_with_twenty_slips();
 }
