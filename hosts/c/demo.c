@@ -1,6 +1,7 @@
 // A small records program, which passes one trench's records to the library and prints the answer.
 #include <inttypes.h>
 #include <stdio.h>
+#include <string.h>
 
 #include "harris.h"
 
@@ -127,6 +128,40 @@ static void report(const char *title, const harris_Records *records) {
   harris_free_heap(&heap);  // This frees the whole result.
 }
 
+static void print_draft_loop(const harris_Records *records, const harris_DraftLoop *loop) {
+  printf("These notes form a loop:\n");
+  for (size_t i = 0; i < loop->statements.size; i++) {
+    const harris_Statement *statement = &loop->statements.data[i];
+    for (size_t j = 0; j < statement->notes.size; j++) {
+      printf("  %s", statement->is_suspect ? "suspect " : "");
+      print_note(records, statement->notes.data[j]);
+    }
+  }
+}
+
+static void report_draft(const char *title, const harris_Records *records) {
+  printf("== %s\n", title);
+
+  harris_Heap heap = {0};
+  harris_DraftOrBadRecord result;
+  if (harris_try_build_draft(&heap, records, &result) != harris_RETURNED) {
+    printf("The call stopped: %s\n", harris_stopped());
+  } else if (result.kind == harris_DraftOrBadRecord_ok) {
+    const harris_Draft *draft = &result.ok;
+    for (size_t i = 0; i < draft->loops.size; i++) print_draft_loop(records, &draft->loops.data[i]);
+    if (draft->set_aside.size > 0) {
+      printf("This draft sets aside:\n");
+      print_notes(records, &draft->set_aside);
+      printf("A wrong note may be kept if it closes no loop, or if there are more mistakes than loops.\n");
+    }
+    print_sequence(records, &draft->sequence);
+  } else {
+    print_bad_record(&result.failed);
+  }
+
+  harris_free_heap(&heap);
+}
+
 int main(void) {
   enum { STREET = 1001, PIT_FILL, PIT, FLOOR_EAST, FLOOR_WEST, RUBBLE, HEARTH, CLAY };
   int64_t contexts[] = {STREET, PIT_FILL, PIT, FLOOR_EAST, FLOOR_WEST, RUBBLE, HEARTH, CLAY};
@@ -167,4 +202,14 @@ int main(void) {
 
   notes[9].object = 1080;
   report("If it had a number that was never given out", &records);
+
+  finds[3].is_intrusive = true;
+  notes[9].object = CLAY;
+  harris_Note with_slip[COUNT(notes) + 2] = {
+    [COUNT(notes)] = {.subject = RUBBLE, .relation = harris_Relation_above, .object = PIT_FILL},
+    {.subject = PIT_FILL, .relation = harris_Relation_below, .object = RUBBLE},
+  };
+  memcpy(with_slip, notes, sizeof notes);
+  records.notes = (harris_NoteSlice){with_slip, COUNT(with_slip)};
+  report_draft("A draft, if a slip were on both sheets", &records);
 }

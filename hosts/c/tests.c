@@ -68,10 +68,36 @@ static void loops_can_be_read_and_freed(void) {
   harris_drop_Problem(&result.failed);
 }
 
+static void a_draft_can_be_read_and_freed(void) {
+  harris_Note circular[] = {{.subject = 0, .relation = harris_Relation_below, .object = 0}, notes[0],
+                            {.subject = 0, .relation = harris_Relation_cuts, .object = 0}};
+  harris_Records records = site;
+  records.notes = (harris_NoteSlice){circular, COUNT(circular)};
+
+  harris_DraftOrBadRecord result = harris_build_draft(&records);
+  assert(result.kind == harris_DraftOrBadRecord_ok && result.ok.loops.size == 1);
+  assert(result.ok.set_aside.size == 2 && result.ok.set_aside.data[1] == 2);
+  assert(result.ok.sequence.links.size == 1 && result.ok.sequence.links.data[0].note == 1);
+
+  const harris_DraftLoop *loop = &result.ok.loops.data[0];
+  assert(loop->contexts.size == 1 && loop->statements.size == 1);
+  assert(loop->statements.data[0].is_suspect && loop->statements.data[0].notes.size == 2);
+  harris_drop_Draft(&result.ok);
+
+  circular[2].object = 9;
+  result = harris_build_draft(&records);
+  assert(result.kind == harris_DraftOrBadRecord_failed);
+  assert(result.failed.kind == harris_BadRecord_unknown_context_in_note && result.failed.unknown_context_in_note == 2);
+}
+
 static void empty_records_may_have_null_pointers(void) {
   harris_SequenceOrProblem result = harris_build_sequence(&(harris_Records){0});
   assert(result.kind == harris_SequenceOrProblem_ok && result.ok.deposits.size == 0);
   harris_drop_Sequence(&result.ok);
+
+  harris_DraftOrBadRecord draft = harris_build_draft(&(harris_Records){0});
+  assert(draft.kind == harris_DraftOrBadRecord_ok && draft.ok.sequence.deposits.size == 0);
+  harris_drop_Draft(&draft.ok);
 }
 
 static void a_relation_that_does_not_exist_stops_the_call(void) {
@@ -92,7 +118,10 @@ static void running_out_of_memory_stops_the_call(void) {
 }
 
 static void *call_repeatedly(void *unused) {
-  for (int i = 0; i < 500; i++) a_sequence_can_be_read_and_freed();
+  for (int i = 0; i < 500; i++) {
+    a_sequence_can_be_read_and_freed();
+    a_draft_can_be_read_and_freed();
+  }
   return unused;
 }
 
@@ -106,6 +135,7 @@ int main(void) {
   a_sequence_can_be_read_and_freed();
   dates_and_conflicts_can_be_read_and_freed();
   loops_can_be_read_and_freed();
+  a_draft_can_be_read_and_freed();
   empty_records_may_have_null_pointers();
   a_relation_that_does_not_exist_stops_the_call();
   running_out_of_memory_stops_the_call();
