@@ -79,7 +79,8 @@ export fn build_sequence(records: Records) -> Sequence fails Problem {
   }
 
   claim if fails :circular(loops) {
-    loops.size > 0 and every found in loops { found.is_in(records.notes) }
+    loops.size > 0
+      and every found in loops { found.is_in(records.notes) and are_distinct(found.contexts) }
   }
 
   claim if fails :circular(loops) { share_no_note(loops) and leave_no_loop(loops, records) }

@@ -3,7 +3,7 @@ part lemmas/loops
 
 import graph
 import ./ranking { Ranking, agrees, can_be_ranked }
-import ./records { Context, Note, Records, max_count }
+import ./records { Context, Note, Records, are_distinct, max_count }
 import ./search { Search }
 import ./trails { Bounds, Step, Trails, is_trail, leads }
 
@@ -46,14 +46,26 @@ pub spec fn Loop.shares_a_note_with(self, loops: [Loop]) -> Bool {
   }
 }
 
+pub spec fn have_note(loops: [Loop], note: Int) -> Bool {
+  any found in loops { found.notes.has(note) }
+}
+
+// Whether some order of the contexts agrees with every note that's in none of these.
+pub spec fn leave_a_ranking(loops: [Loop], records: Records) -> Bool {
+  any ranking: Ranking {
+    every at, note in records.notes { have_note(loops, at) or ranking.agrees_with(records, note) }
+  }
+}
+
 // Returns loops that have no note in common, and without whose notes there would be no loop.
 // Listing every loop would be no help, since one wrong note can close millions.
 pub fn find_loops(records: Records) -> List<Loop> {
   proved require records.are_usable() and records.are_few_enough()
   claim never panics
   claim terminates
-  claim every found in result { found.is_in(records.notes) }
+  claim every found in result { found.is_in(records.notes) and are_distinct(found.contexts) }
   claim share_no_note(result) and leave_no_loop(result, records)
+  claim leave_a_ranking(result, records)
   claim if result.is_empty() { can_be_ranked(records) }
 
   trails = Trails.of(records)
@@ -113,7 +125,7 @@ fn have_an_order(steps: [Step], notes: [Note]) -> Bool {
 
 // Whether these are true loops that share no note, and their notes are the ones that are used.
 spec fn are_used_up(loops: [Loop], is_used: [Bool], notes: [Note]) -> Bool {
-  (every found in loops { found.is_in(notes) })
+  (every found in loops { found.is_in(notes) and are_distinct(found.contexts) })
     and share_no_note(loops)
     and is_used.size == notes.size
     and every note: Size {
@@ -121,10 +133,11 @@ spec fn are_used_up(loops: [Loop], is_used: [Bool], notes: [Note]) -> Bool {
     }
 }
 
-// Whether the steps are all allowed, and come back to where they began.
+// Whether the steps are all allowed, and come back to where they began without crossing themselves.
 spec fn go_round(steps: [Step], trails: Trails, bounds: Bounds) -> Bool {
   steps.size > 0
     and is_trail(steps, steps[0].from, steps[0].from)
+    and steps.all_distinct(step => step.from)
     and every step in steps { trails.steps.has(step) and bounds.allow(step) }
 }
 
@@ -136,7 +149,8 @@ fn use_up(
   edit bounds: Bounds,
   edit loops: List<Loop>,
 ) {
-  proved require trails.follow(records) and are_used_up(loops, bounds.is_left_out, records.notes)
+  proved require records.are_usable() and trails.follow(records)
+  proved require are_used_up(loops, bounds.is_left_out, records.notes)
   proved require go_round(steps, trails, bounds) and have_an_order(steps, records.notes)
   claim never panics
   claim are_used_up(loops, bounds.is_left_out, records.notes) and bounds.are_within(old bounds)
@@ -296,6 +310,7 @@ fn Finder.shortest_through(edit self, trails: Trails, first: Step, max_more: Int
     steps.size > 0
       and steps[0] == first
       and is_trail(steps, first.from, first.from)
+      and steps.all_distinct(step => step.from)
       and every step in steps {
         step == first or (trails.steps.has(step) and @bounds.allow(step))
       }

@@ -151,11 +151,15 @@ pub fn Search.trail_to(
     (from == @start or known.has(from)) and is_trail(result, from, goal)
   }
 
+  claim result.all_distinct(step => step.from) and every step in result { step.from != goal }
+
   var backward = List<Step>(), at = goal
   while at != @start and not known.has(at) {
     invariant @reached(at) and is_trail(backward.reversed(), at, goal)
     invariant every step in backward { trails.steps.has(step) and bounds.allow(step) }
-    decreases if at == @start { 0 } else { @place_of[at] + 1 }
+    invariant backward.all_distinct(step => step.from) and @turn_of(at) <= @turn_of(goal)
+    invariant every step in backward { @turn_of(at) <= @turn_of(step.from) < @turn_of(goal) }
+    decreases @turn_of(at)
 
     step = @arrivals[@place_of[at]]
     backward.push(step)
@@ -163,6 +167,11 @@ pub fn Search.trail_to(
   }
 
   backward.reversed()
+}
+
+// How many contexts were reached before this one.
+spec fn Search.turn_of(self, at: Int) -> Int {
+  if at == @start { 0 } else { (@place_of.get(at) else 0) + 1 }
 }
 
 // Returns the steps on the shortest trails to several contexts, each once and from the top.
