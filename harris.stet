@@ -150,8 +150,8 @@ export fn build_draft(records: Records) -> Draft fails BadRecord {
   records.validate()
   loops = find_draft_loops(records)
   set_aside = notes_to_set_aside(records, loops)
-  kept = leave_out(records.notes, Set.of(set_aside))
-  sequence = build_sequence(Records { ..records, notes: kept.notes }) catch _ {
+  kept = leave_out(records, set_aside)
+  sequence = build_sequence(records.with_notes(kept.notes)) catch _ {
     panic("the notes that are kept have no loop")
   }
 

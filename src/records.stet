@@ -51,6 +51,9 @@ pub data Records {
   structures: [Structure],
 }
 
+// The same site, with other notes.
+pub fn Records.with_notes(self, notes: [Note]) -> Records { Records { ..self, notes } }
+
 // A record that can't be used. Each case holds that record's position.
 pub type BadRecord =
   | repeated_context(Size)

@@ -9,15 +9,15 @@ pub fn notes_to_set_aside(records: Records, loops: [DraftLoop]) -> List<Size> {
   doubted = notes_of(loops, only_doubted: true)
 
   // Each suspect was judged without the other loops, so what they keep can still make a new one.
-  rest = leave_out(records.notes, doubted).notes
-  is_enough = lay_out(Records { ..records, notes: rest }) is not none
+  rest = leave_out(records, doubted).notes
+  is_enough = lay_out(records.with_notes(rest)) is not none
   notes = if is_enough { doubted } else { notes_of(loops, only_doubted: false) }
-  notes.keys().sorted()
+  notes.sorted()
 }
 
 // A statement is doubted if it's a suspect, or if its loop has none.
-fn notes_of(loops: [DraftLoop], only_doubted: Bool) -> Set<Size> {
-  var notes = Set<Size>()
+fn notes_of(loops: [DraftLoop], only_doubted: Bool) -> List<Size> {
+  var notes = List<Size>()
   for found in loops {
     only_suspects = only_doubted and found.statements.any(statement => statement.is_suspect)
     for statement in found.statements {

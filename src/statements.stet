@@ -22,7 +22,7 @@ pub data DraftLoop {
 // Returns loops that have no statement in common, and without which there would be no loop.
 pub fn find_draft_loops(records: Records) -> List<DraftLoop> {
   (wordings, notes_of) = group_notes(records.notes)
-  restated = Records { ..records, notes: wordings }
+  restated = records.with_notes(wordings)
   plain_loops = find_loops(restated)
   suspects = find_suspects(restated, plain_loops)
   var loops = List<DraftLoop>()

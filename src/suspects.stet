@@ -3,27 +3,79 @@
 // The notes that are in no loop have a sequence. Without one of its notes a loop is a path, and
 // that note is a suspect if the sequence agrees with the path. To try each note in turn would take
 // a search for each, and a loop can be thousands deep, so they're all judged together.
+part lemmas/suspects
+
 import ./chains { Chains, Key }
 import ./levels { lay_out }
-import ./links { simplified_links }
-import ./loops { Loop }
-import ./records { Context, Note, Records }
+import ./links { Link, reaches, reaches_on, simplified_links }
+import ./loops { Loop, have_note, leave_a_ranking, share_no_note }
+import ./merging { is_grouping, noted_as_same, same_contexts_agree }
+import ./ranking { Ranking, can_be_ranked }
+import ./records { Context, Note, Records, are_distinct }
 import ./selection { leave_out }
+import ./trails { leads }
+
+// Whether some order of the contexts agrees with every note but this one of the loop that was
+// `found`, and those of the other loops.
+pub spec fn is_suspect(note: Size, found: Loop, loops: [Loop], records: Records) -> Bool {
+  any ranking: Ranking {
+    every at, other in records.notes {
+      at == note
+        or (have_note(loops, at) and not found.notes.has(at))
+        or ranking.agrees_with(records, other)
+    }
+  }
+}
 
 // Returns each note of a loop without which, and without the other loops, there would be no loop.
 pub fn find_suspects(records: Records, loops: [Loop]) -> Set<Size> {
+  proved require records.are_usable() and records.are_few_enough()
+  proved require every found in loops {
+    found.is_in(records.notes) and are_distinct(found.contexts)
+  }
+
+  proved require share_no_note(loops) and leave_a_ranking(loops, records)
+  claim never panics
+  claim terminates
+  claim every found in loops {
+    every note in found.notes { result.has(note) == is_suspect(note, found, loops, records) }
+  }
+
   var suspects = Set<Size>()
   if loops.is_empty() { return suspects }
 
-  rest = leave_out(records.notes, Set.of(loops.flat_map(found => found.notes))).notes
-  layout = lay_out(Records { ..records, notes: rest }) else panic("no loop was left")
+  looped = loops.flat_map(found => found.notes)
+  prove every at: Size { looped.has(at) == have_note(loops, at) }
+  rest = leave_out(records, looped).notes
+  prove are_outside(rest, loops, records)
+  proof rest_can_be_ranked(rest, loops, records)
+  layout = lay_out(records.with_notes(rest)) else panic("no loop was left")
   chains = Chains.of(simplified_links(rest, layout), layout.members.size)
-  for found in loops {
-    turned = ending_with_an_order(found, records.notes)
-    deposits = turned.contexts.map(context => layout.deposit_of[context])
-    for at in clearing_steps(deposits, count_orders(turned, records.notes), chains) {
-      suspects.add(turned.notes[at])
+  prove is_sequence(layout.deposit_of, chains.links, rest, records)
+  for done, found in loops {
+    invariant every note in suspects { have_note(loops[..done], note) }
+    invariant every other in loops[..done] {
+      every note in other.notes {
+        suspects.has(note) == is_suspect(note, other, loops, records)
+      }
     }
+
+    turned = ending_with_an_order(found, records.notes)
+    proof contexts_are_listed(turned, records)
+    deposits = turned.contexts.map(context => layout.deposit_of[context])
+    depths = count_orders(turned, records.notes)
+    steps = clearing_steps(deposits, depths, chains)
+    prove every at, note in turned.notes {
+      steps.has(at) == is_suspect(note, found, loops, records)
+    } by {
+      cut_is_exact(at, turned, deposits, depths, layout.deposit_of, chains.links, rest, records)
+      cut_names_suspect(at, turned, found, loops, rest, records)
+    }
+
+    named = steps.map(at => turned.notes[at])
+    prove every note in named { found.notes.has(note) }
+    prove every note in found.notes { named.has(note) == is_suspect(note, found, loops, records) }
+    suspects.extend(named)
   }
 
   suspects
@@ -31,6 +83,12 @@ pub fn find_suspects(records: Records, loops: [Loop]) -> Set<Size> {
 
 // Returns the same loop, begun at a step that leaves its last context strictly over its first.
 fn ending_with_an_order(found: Loop, notes: [Note]) -> Loop {
+  proved require found.is_in(notes) and are_distinct(found.contexts)
+  claim never panics
+  claim result.is_in(notes) and are_distinct(result.contexts)
+  claim notes[result.notes[result.notes.size - 1]].relation != :same_as
+  claim every note: Size { result.notes.has(note) == found.notes.has(note) }
+
   last = found.notes.find_where(at => notes[at].relation != :same_as)
     else panic("every loop has an order")
 
@@ -42,10 +100,21 @@ fn ending_with_an_order(found: Loop, notes: [Note]) -> Loop {
 
 // Gives each context of a loop its depth, which is how many of the steps before it are orders.
 fn count_orders(found: Loop, notes: [Note]) -> List<Size> {
+  proved require every note in found.notes { note < notes.size }
+  claim never panics
+  claim are_depths(result, found, notes)
+
   var depths = List<Size>(), depth = 0
-  for at in found.notes {
+  for at, note in found.notes {
+    invariant depths.size == at and 0 <= depth <= at
+    invariant at == 0
+      or depth == depths[at - 1] + Int(notes[found.notes[at - 1]].relation != :same_as)
+    invariant every j in 1..at {
+      depths[j] == depths[j - 1] + Int(notes[found.notes[j - 1]].relation != :same_as)
+    }
+
     depths.push(depth)
-    if notes[at].relation != :same_as { depth += 1 }
+    if notes[note].relation != :same_as { depth += 1 }
   }
 
   depths
@@ -57,6 +126,14 @@ fn count_orders(found: Loop, notes: [Note]) -> List<Size> {
 // So no chain may lead from a context that's moved to one that isn't, and a chain that disagrees
 // with the depths has to lead from one that isn't moved to one that is.
 fn clearing_steps(deposits: [Size], depths: [Size], chains: Chains) -> List<Size> {
+  proved require depths.size == deposits.size
+  proved require every deposit in deposits { deposit < chains.deposit_count }
+  claim never panics
+  claim terminates
+  claim every at: Size {
+    result.has(at) == (at < deposits.size and can_cut(at, deposits, depths, chains.links))
+  }
+
   count = deposits.size
   in_order = List<Key>.filled_by(count, at => (at, 0))
 
@@ -70,16 +147,72 @@ fn clearing_steps(deposits: [Size], depths: [Size], chains: Chains) -> List<Size
   lowest_over = chains.least_leading_to(:down, deposits, lowest_first, span)
   highest_under = chains.least_leading_to(:up, deposits, places, span)
 
-  var first_to_stay = count
-  for at in reverse 0..count {
-    if places[highest_under[at]] < places[at] { first_to_stay = at }
+  must_stay = List.filled_by(count, at => places[highest_under[at]] < places[at])
+  must_move = List.filled_by(count, at => places[at] < places[lowest_over[at]])
+  spec links = chains.links
+  prove every a in 0..count {
+    must_stay[a] == any b in 0..count { disagrees(a, b, deposits, depths, links) }
+  } by {
+    prove if must_stay[a] { disagrees(a, highest_under[a], deposits, depths, links) }
   }
 
-  var steps = List<Size>(), first_over_the_rest = count
-  for at in reverse 0..count {
-    if at < first_to_stay and at < first_over_the_rest { steps.push(at) }
-    if places[at] < places[lowest_over[at]] { break }  // This one has to move.
-    first_over_the_rest = min(first_over_the_rest, first_over[at])
+  prove every b in 0..count {
+    must_move[b] == any a in 0..count { disagrees(a, b, deposits, depths, links) }
+  } by {
+    prove if must_move[b] { disagrees(lowest_over[b], b, deposits, depths, links) }
+  }
+
+  prove every b in 0..count {
+    every a in 0..count {
+      if reaches(links, deposits[a], deposits[b]) { first_over[b] <= a }
+    }
+  }
+
+  prove every at in 0..count {
+    can_cut(at, deposits, depths, links) == divides(at, must_stay, must_move, first_over)
+  }
+
+  dividing_steps(must_stay, must_move, first_over)
+}
+
+// Whether the contexts up to this one can all move, while the others stay.
+spec fn divides(at: Int, must_stay: [Bool], must_move: [Bool], first_over: [Size]) -> Bool {
+  must_move.size == must_stay.size
+    and first_over.size == must_stay.size
+    and every other in 0..must_stay.size {
+      if other <= at {
+        not must_stay[other]
+      } else {
+        not must_move[other] and first_over[other] > at
+      }
+    }
+}
+
+fn dividing_steps(must_stay: [Bool], must_move: [Bool], first_over: [Size]) -> List<Size> {
+  proved require must_move.size == must_stay.size and first_over.size == must_stay.size
+  claim never panics
+  claim every at: Size {
+    result.has(at) == (at < must_stay.size and divides(at, must_stay, must_move, first_over))
+  }
+
+  // No step from `end` on divides them.
+  var steps = List<Size>(), end = must_stay.find(true) else must_stay.size
+  for at in reverse 0..must_stay.size {
+    invariant every step in 0..at {
+      (step < end)
+        == ((every other in 0..=step { not must_stay[other] })
+          and every other in at..must_stay.size {
+            not must_move[other] and first_over[other] > step
+          })
+    }
+
+    invariant every step: Size {
+      steps.has(step)
+        == (at <= step < must_stay.size and divides(step, must_stay, must_move, first_over))
+    }
+
+    if at < end { steps.push(at) }
+    end = if must_move[at] { 0 } else { min(end, first_over[at]) }
   }
 
   steps
