@@ -1,8 +1,13 @@
 // Finds loops among statements. Most relations are written on both context sheets, so one slip
 // would otherwise make two loops, or a loop that names only one of the two notes to correct.
-import ./loops { Loop, find_loops }
-import ./records { Context, Note, Records }
-import ./suspects { find_suspects }
+part lemmas/statements
+
+import ./loops { Loop, find_loops, have_note, leave_a_ranking, share_no_note }
+import ./ranking { Ranking }
+import ./records { Context, Note, Records, are_distinct }
+import ./selection { are_rising }
+import ./suspects { find_suspects, is_suspect }
+import ./trails { leads }
 
 // One step of a loop in a draft.
 pub data Statement {
@@ -19,34 +24,164 @@ pub data DraftLoop {
   contexts: List<Context>,
 }
 
+// Whether both put the same context over the same other, or both equate the same two.
+pub spec fn say_the_same(a: Note, b: Note) -> Bool {
+  (a.relation == :same_as) == (b.relation == :same_as)
+    and leads(a, a.subject, a.object) == leads(b, a.subject, a.object)
+    and leads(a, a.object, a.subject) == leads(b, a.object, a.subject)
+}
+
+// Whether it has, in rising order, all the notes that say the same as its first, and no others.
+pub spec fn Statement.is_whole(self, notes: [Note]) -> Bool {
+  @notes.size > 0
+    and are_rising(@notes)
+    and (every at in @notes { at < notes.size })
+    and every at, note in notes { @notes.has(at) == say_the_same(notes[@notes[0]], note) }
+}
+
+// Whether these are whole statements that lead round a loop, which visits no context twice and
+// doesn't merely say that contexts are the same.
+pub spec fn DraftLoop.is_in(self, notes: [Note]) -> Bool {
+  @statements.size == @contexts.size
+    and are_distinct(@contexts)
+    and (every at, statement in @statements {
+      next = if at + 1 < @contexts.size { at + 1 } else { 0 }
+      statement.is_whole(notes)
+        and every note in statement.notes { leads(notes[note], @contexts[at], @contexts[next]) }
+    })
+    and any statement in @statements { notes[statement.notes[0]].relation != :same_as }
+}
+
+pub spec fn DraftLoop.has_note(self, note: Int) -> Bool {
+  any statement in @statements { statement.notes.has(note) }
+}
+
+pub spec fn is_reported(note: Int, loops: [DraftLoop]) -> Bool {
+  any found in loops { found.has_note(note) }
+}
+
+pub spec fn share_no_statement(loops: [DraftLoop]) -> Bool {
+  every j in 0..loops.size {
+    every i in 0..j {
+      every note: Size { not (loops[i].has_note(note) and loops[j].has_note(note)) }
+    }
+  }
+}
+
+// Whether some order of the contexts agrees with every note that's in none of these.
+pub spec fn clear_the_site(loops: [DraftLoop], records: Records) -> Bool {
+  any ranking: Ranking {
+    every at, note in records.notes { is_reported(at, loops) or ranking.agrees_with(records, note) }
+  }
+}
+
+// Whether some order of the contexts agrees with every note but those of this statement of the loop
+// that was `found`, and those of the other loops.
+pub spec fn Statement.would_clear(
+  self,
+  found: DraftLoop,
+  loops: [DraftLoop],
+  records: Records,
+) -> Bool {
+  any ranking: Ranking {
+    every at, note in records.notes {
+      @notes.has(at)
+        or (is_reported(at, loops) and not found.has_note(at))
+        or ranking.agrees_with(records, note)
+    }
+  }
+}
+
+pub spec fn name_their_suspects(loops: [DraftLoop], records: Records) -> Bool {
+  every found in loops {
+    every statement in found.statements {
+      statement.is_suspect == statement.would_clear(found, loops, records)
+    }
+  }
+}
+
 // Returns loops that have no statement in common, and without which there would be no loop.
 pub fn find_draft_loops(records: Records) -> List<DraftLoop> {
-  (wordings, notes_of) = group_notes(records.notes)
-  restated = records.with_notes(wordings)
+  proved require records.are_usable() and records.are_few_enough()
+  claim never panics
+  claim terminates
+  claim every found in result { found.is_in(records.notes) }
+  claim share_no_statement(result) and clear_the_site(result, records)
+  claim name_their_suspects(result, records)
+
+  groups = group_notes(records)
+  restated = records.with_notes(groups.wordings)
   plain_loops = find_loops(restated)
   suspects = find_suspects(restated, plain_loops)
-  var loops = List<DraftLoop>()
-  for found in plain_loops {
-    statements = found.notes.map(at => {
-      Statement { notes: notes_of[wordings[at]], is_suspect: suspects.has(at) }
-    })
+  loops = plain_loops.map(found => groups.expand(found, suspects))
+  prove groups.are_expanded(plain_loops, loops)
+  prove every at, found in loops { found.is_in(records.notes) } by {
+    loop_carries_over(groups, plain_loops[at], found, records.notes)
+  }
 
-    loops.push(DraftLoop { statements, contexts: found.contexts })
+  proof loops_carry_over(groups, plain_loops, loops, records)
+  prove every i, found in loops {
+    every j, statement in found.statements {
+      statement.is_suspect == statement.would_clear(found, loops, records)
+    }
+  } by {
+    prove plain_loops.has(plain_loops[i]) and plain_loops[i].notes.has(plain_loops[i].notes[j])
+    suspect_carries_over(groups, i, j, plain_loops, loops, records)
   }
 
   loops
 }
 
-// Returns each statement's wording once, and the positions of the notes that have each wording.
-fn group_notes(notes: [Note]) -> (List<Note>, Map<Note, List<Size>>) {
-  var wordings = List<Note>(), notes_of = Map<Note, List<Size>>()
-  for at, note in notes {
+// A site's statements. Each has one wording, and the positions of the notes that make it.
+type Groups { wordings: List<Note>, notes_of: List<List<Size>> }
+
+spec fn Groups.are_of(self, notes: [Note]) -> Bool {
+  @notes_of.size == @wordings.size
+    and @wordings.all_distinct(wording => wording)
+    and (every note in notes { @wordings.has(standard_wording(note)) })
+    and every group, positions in @notes_of {
+      positions.size > 0
+        and are_rising(positions)
+        and (every at in positions {
+          at < notes.size and standard_wording(notes[at]) == @wordings[group]
+        })
+        and every at, note in notes {
+          if standard_wording(note) == @wordings[group] { positions.has(at) }
+        }
+    }
+}
+
+fn group_notes(records: Records) -> Groups {
+  proved require records.are_usable() and records.are_few_enough()
+  claim never panics
+  claim result.are_of(records.notes)
+  claim records.with_notes(result.wordings).are_usable()
+  claim records.with_notes(result.wordings).are_few_enough()
+
+  var groups = Groups { wordings: [], notes_of: [] }, group_of = Map<Note, Size>()
+  for at, note in records.notes {
+    invariant groups.are_of(records.notes[..at]) and groups.wordings.size <= at
+    invariant every wording, group in group_of { groups.wordings.get(group) == wording }
+    invariant every wording in groups.wordings {
+      group_of.has(wording)
+        and records.contexts.has(wording.subject)
+        and records.contexts.has(wording.object)
+    }
+
+    invariant groups.wordings.count(other => other.relation == :same_as)
+      <= records.notes[..at].count(other => other.relation == :same_as)
+
     wording = standard_wording(note)
-    if not notes_of.has(wording) { wordings.push(wording) }
-    notes_of.get_or_insert(wording, []).push(at)
+    if group_of.get(wording) is some(group) {
+      groups.notes_of[group].push(at)
+    } else {
+      group_of[wording] = groups.wordings.size
+      groups.wordings.push(wording)
+      groups.notes_of.push([at])
+    }
   }
 
-  (wordings, notes_of)
+  groups
 }
 
 // Rewrites a note so that all those of one statement are equal.
@@ -56,4 +191,20 @@ fn standard_wording(note: Note) -> Note {
     some(order) => Note { subject: order.upper, relation: :above, object: order.lower }
     none => Note { subject: min(a, b), relation: :same_as, object: max(a, b) }
   }
+}
+
+// Turns a loop of wordings into one of statements.
+fn Groups.expand(self, found: Loop, suspects: Set<Size>) -> DraftLoop {
+  proved require every group in found.notes { group < @notes_of.size }
+  claim never panics
+  claim @is_expanded(found, result)
+  claim every at, statement in result.statements {
+    statement.is_suspect == suspects.has(found.notes[at])
+  }
+
+  statements = found.notes.map(group => {
+    Statement { notes: @notes_of[group], is_suspect: suspects.has(group) }
+  })
+
+  DraftLoop { statements, contexts: found.contexts }
 }
