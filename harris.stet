@@ -1,5 +1,5 @@
 // Turns an excavation's records into an ordered sequence of deposits, known as a Harris matrix.
-part src/promises, src/lemmas/harris
+part src/promises, src/draft_promises, src/lemmas/harris, src/lemmas/draft
 
 import ./src/conflicts { Conflict, find_conflicts }
 import ./src/dating { End, Evidence, Limit, carry_limits, gather_evidence }
@@ -9,10 +9,13 @@ import ./src/links {
 }
 import ./src/loops { Loop, find_loops, leave_no_loop, loop_has_no_ranking, share_no_note }
 import ./src/merging { is_grouping, noted_as_same }
+import ./src/ranking { Ranking, can_be_ranked }
 import ./src/records { BadRecord, Context, Records, are_distinct }
-import ./src/selection { leave_out }
-import ./src/set_aside { notes_to_set_aside }
-import ./src/statements { DraftLoop, find_draft_loops }
+import ./src/selection { Selection, leave_out }
+import ./src/set_aside { are_to_set_aside, is_doubted, notes_to_set_aside }
+import ./src/statements {
+  DraftLoop, clear_the_site, find_draft_loops, is_reported, name_their_suspects, share_no_statement,
+}
 
 // One box of the diagram.
 pub data Deposit {
@@ -146,20 +149,66 @@ pub data Draft {
 // It has the same limits as `build_sequence`, and keeps nothing either.
 export fn build_draft(records: Records) -> Draft fails BadRecord {
   require records.are_few_enough()
+  claim never panics
+  claim terminates
+  claim fails == not records.are_usable()
+  claim if fails BadRecord(bad) { bad.is_in(records) }
+  claim if succeeds {
+    every found in result.loops { found.is_in(records.notes) }
+  }
+
+  claim if succeeds {
+    share_no_statement(result.loops) and result.misses_no_loop(records)
+  }
+
+  claim if succeeds { name_their_suspects(result.loops, records) }
+  claim if succeeds { are_to_set_aside(result.set_aside, result.loops, records) }
+
+  // So all that `build_sequence` promises is true of a draft, over the notes that it kept.
+  claim if succeeds {
+    rest = leave_out(records, result.set_aside)
+    rest.is_from(records.notes, result.set_aside)
+      and result.sequence.renumbers(build_sequence(records.with_notes(rest.notes)), rest.positions)
+  }
+
+  // Whatever the rules above say, no note may be lost unannounced, or used once it's set aside.
+  claim if succeeds {
+    result.keeps_other_notes(records) and result.names_only_kept_notes(records)
+  }
+
+  claim if succeeds { result.sequence.invents_no_order(records) }
+  claim if succeeds {
+    every note in result.set_aside { is_reported(note, result.loops) }
+  }
+
+  claim if succeeds { result.names_every_cure(records) }
 
   records.validate()
   loops = find_draft_loops(records)
   set_aside = notes_to_set_aside(records, loops)
   kept = leave_out(records, set_aside)
+  proof ranking_rules_out_loops(records.with_notes(kept.notes))
   sequence = build_sequence(records.with_notes(kept.notes)) catch _ {
     panic("the notes that are kept have no loop")
   }
 
-  Draft { sequence: sequence.with_notes_at(kept.positions), loops, set_aside }
+  draft = Draft { sequence: sequence.with_notes_at(kept.positions), loops, set_aside }
+  proof kept_notes_carry_over(draft, sequence, kept, records)
+  proof no_loop_is_missed(draft, records)
+  proof cures_are_named(draft, records)
+  draft
 }
 
 // Names each note by its item of `positions` instead.
-fn Sequence.with_notes_at(take self, positions: [Size]) -> Sequence {
+fn Sequence.with_notes_at(self, positions: [Size]) -> Sequence {
+  proved require every link in @links { link.note < positions.size }
+  proved require every conflict in @conflicts {
+    every note in conflict.notes { note < positions.size }
+  }
+
+  claim never panics
+  claim result.renumbers(self, positions)
+
   links = @links.map(link => Link { ..link, note: positions[link.note] })
   conflicts = @conflicts.map(conflict => {
     Conflict { ..conflict, notes: conflict.notes.map(note => positions[note]) }

@@ -30,3 +30,10 @@ pub spec fn can_be_ranked(records: Records) -> Bool {
     every note in records.notes { ranking.agrees_with(records, note) }
   }
 }
+
+// The same, without the notes at these positions.
+pub spec fn can_be_ranked_without(left_out: [Size], records: Records) -> Bool {
+  any ranking: Ranking {
+    every at, note in records.notes { left_out.has(at) or ranking.agrees_with(records, note) }
+  }
+}
