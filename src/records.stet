@@ -52,7 +52,12 @@ pub data Records {
 }
 
 // The same site, with other notes.
-pub fn Records.with_notes(self, notes: [Note]) -> Records { Records { ..self, notes } }
+pub fn Records.with_notes(self, notes: [Note]) -> Records {
+  claim result.notes == notes and result.contexts == @contexts
+  claim result.finds == @finds and result.structures == @structures
+
+  Records { ..self, notes }
+}
 
 // A record that can't be used. Each case holds that record's position.
 pub type BadRecord =
