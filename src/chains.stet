@@ -51,9 +51,7 @@ pub fn Chains.of(take links: List<Link>, deposit_count: Size) -> Chains {
 
   var lowers_of = List<List<Size>>.filled(deposit_count, [])
   var uppers_of = List<List<Size>>.filled(deposit_count, [])
-  for at, link in links {
-    invariant list_ends(lowers_of, uppers_of, links[..at])
-
+  for link in links {
     lowers_of[link.upper].push(link.lower)
     uppers_of[link.lower].push(link.upper)
   }

@@ -32,7 +32,6 @@ pub fn leave_out(records: Records, left_out: [Size]) -> Selection {
   skipped = Set.of(left_out)
   var kept = Selection { notes: [], positions: [] }
   for at, note in records.notes {
-    invariant kept.is_from(records.notes[..at], left_out) and kept.notes.size <= at
     invariant kept.notes.count(other => other.relation == :same_as)
       <= records.notes[..at].count(other => other.relation == :same_as)
 

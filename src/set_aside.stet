@@ -100,10 +100,6 @@ proof fn levels_are_a_ranking(layout: Layout, records: Records) {
     ),
   }
 
-  prove every context in records.contexts {
-    ranking.of_context(records, context) == (layout.levels.get(layout.deposit_of[context]) else 0)
-  }
-
   prove every at, note in records.notes { ranking.agrees_with(records, note) } by {
     if note.relation == :same_as { noted_as_same(records.notes, at) }
   }

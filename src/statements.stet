@@ -114,7 +114,6 @@ pub fn find_draft_loops(records: Records) -> List<DraftLoop> {
   plain_loops = find_loops(restated)
   suspects = find_suspects(restated, plain_loops)
   loops = plain_loops.map(found => groups.expand(found, suspects))
-  prove groups.are_expanded(plain_loops, loops)
   prove every at, found in loops { found.is_in(records.notes) } by {
     loop_carries_over(groups, plain_loops[at], found, records.notes)
   }

@@ -105,14 +105,7 @@ fn count_orders(found: Loop, notes: [Note]) -> List<Size> {
   claim are_depths(result, found, notes)
 
   var depths = List<Size>(), depth = 0
-  for at, note in found.notes {
-    invariant depths.size == at and 0 <= depth <= at
-    invariant at == 0
-      or depth == depths[at - 1] + Int(notes[found.notes[at - 1]].relation != :same_as)
-    invariant every j in 1..at {
-      depths[j] == depths[j - 1] + Int(notes[found.notes[j - 1]].relation != :same_as)
-    }
-
+  for note in found.notes {
     depths.push(depth)
     if notes[note].relation != :same_as { depth += 1 }
   }
@@ -150,17 +143,6 @@ fn clearing_steps(deposits: [Size], depths: [Size], chains: Chains) -> List<Size
   must_stay = List.filled_by(count, at => places[highest_under[at]] < places[at])
   must_move = List.filled_by(count, at => places[at] < places[lowest_over[at]])
   spec links = chains.links
-  prove every a in 0..count {
-    must_stay[a] == any b in 0..count { disagrees(a, b, deposits, depths, links) }
-  } by {
-    prove if must_stay[a] { disagrees(a, highest_under[a], deposits, depths, links) }
-  }
-
-  prove every b in 0..count {
-    must_move[b] == any a in 0..count { disagrees(a, b, deposits, depths, links) }
-  } by {
-    prove if must_move[b] { disagrees(lowest_over[b], b, deposits, depths, links) }
-  }
 
   prove every b in 0..count {
     every a in 0..count {
@@ -168,6 +150,7 @@ fn clearing_steps(deposits: [Size], depths: [Size], chains: Chains) -> List<Size
     }
   }
 
+  // So what's asked of every two contexts can be asked of each one by itself.
   prove every at in 0..count {
     can_cut(at, deposits, depths, links) == divides(at, must_stay, must_move, first_over)
   }

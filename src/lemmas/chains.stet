@@ -35,10 +35,7 @@ proof fn leads_on(way: Way, chains: Chains, start: Size, deposit: Size, next: Si
 
   claim next < chains.deposit_count and way.leads(chains.links, start, next)
 
-  if way == :up {
-    prove reaches(chains.links, next, next)
-    reaches_on(chains.links, next, deposit, start)
-  }
+  if way == :up { reaches_on(chains.links, next, deposit, start) }
 }
 
 proof fn spreads_down(span: Map<Size, Size>, last: Int, links: [Link], upper: Size, lower: Size) {

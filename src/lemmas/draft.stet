@@ -51,12 +51,9 @@ proof fn cures_are_named(draft: Draft, records: Records) {
       every note in other.statements[cure.steps[i]].notes {
         i == at or (is_reported(note, loops) and not found.has_note(note))
       }
-    } by {
-      prove other.has_note(note)
     }
 
     prove chosen.would_clear(found, loops, records) and found.statements.has(chosen)
-    prove every note in chosen.notes { is_doubted(note, loops) and is_reported(note, loops) }
   }
 }
 
@@ -76,7 +73,6 @@ proof fn kept_notes_carry_over(draft: Draft, plain: Sequence, kept: Selection, r
         and plain.deposit_of.get(note.object) == home
     }
   } by {
-    prove records.notes.has(note)
     match note.order() {
       some(order) => same_ends_reach(
         plain.links,

@@ -161,9 +161,6 @@ proof fn ranking_allows_cut(
   }
 
   prove leads(records.notes[turned.notes[last]], turned.contexts[last], turned.contexts[0])
-  prove cut == last or ranks[last] < ranks[0]
-  prove every a in 0..=cut { ranks[0] <= ranks[a] }
-  prove every b in cut + 1..=last { ranks[b] <= ranks[last] }
 }
 
 // Whether the first of each pair is less than the second, or the first of each equals it.
@@ -195,7 +192,6 @@ proof fn ranks_follow_chain(
   if links.first_where(
     link => link.lower == deposit_of[lower] and reaches(links, deposit_of[upper], link.upper)
   ) is some(link) and rest[link.note].order() is some(order) {
-    prove rest.has(rest[link.note])
     ranks_follow_chain(ranking, upper, order.upper, deposit_of, links, rest, records)
     same_contexts_agree(rest, order.lower, lower, context => ranking.of_context(records, context))
   } else {
@@ -226,7 +222,6 @@ proof fn ranks_follow_path(
 
   if a < b {
     ranks_follow_path(ranking, a, b - 1, cut, turned, depths, rest, records)
-    prove leads(records.notes[turned.notes[b - 1]], turned.contexts[b - 1], turned.contexts[b])
   }
 }
 
@@ -258,10 +253,6 @@ proof fn cut_has_ranking(
     ),
   }
 
-  prove every context in records.contexts {
-    ranking.of_context(records, context) == pushed(deposit_of[context], deposits, pushes, links)
-  }
-
   prove every at, note in rest { ranking.agrees_with(records, note) } by {
     if note.order() is some(order) {
       pushed_in_order(deposit_of[order.upper], deposit_of[order.lower], deposits, pushes, links)
@@ -276,11 +267,7 @@ proof fn cut_has_ranking(
     prove reaches(links, deposits[b], deposits[b])
     prove every a in 0..count {
       if reaches(links, deposits[a], deposits[b]) { pushes[a] <= pushes[b] }
-    } by {
-      prove b <= cut < a or not disagrees(a, b, deposits, depths, links)
     }
-
-    prove greatest_push(deposits[b], deposits, pushes, links, count) == pushes[b]
   }
 
   prove every at, note in turned.notes {
@@ -291,8 +278,6 @@ proof fn cut_has_ranking(
     prove ranking.of_context(records, turned.contexts[at]) == wanted_rank(at, cut, depths)
     prove ranking.of_context(records, turned.contexts[next]) == wanted_rank(next, cut, depths)
   }
-
-  prove fits_cut(ranking, cut, turned, rest, records)
 }
 
 spec fn wanted_rank(at: Int, cut: Int, depths: [Size]) -> Int {
@@ -356,34 +341,4 @@ proof fn cut_names_suspect(
   require loops.has(found) and are_outside(rest, loops, records)
   claim is_suspect(turned.notes[cut], found, loops, records)
     == any ranking: Ranking { fits_cut(ranking, cut, turned, rest, records) }
-
-  prove every at, note in turned.notes { at == cut or note != turned.notes[cut] } by {
-    notes_differ(turned, at, cut, records.notes)
-  }
-
-  prove have_note(loops, turned.notes[cut])
-  prove every ranking: Ranking {
-    fits_cut(ranking, cut, turned, rest, records) == every at, other in records.notes {
-      at == turned.notes[cut]
-        or (have_note(loops, at) and not found.notes.has(at))
-        or ranking.agrees_with(records, other)
-    }
-  }
-}
-
-// To take a note twice it would have to take a "same as" there and back, and nothing else.
-proof fn notes_differ(found: Loop, a: Size, b: Size, notes: [Note]) {
-  require found.is_in(notes)
-    and are_distinct(found.contexts)
-    and a < found.notes.size
-    and b < found.notes.size
-  claim a == b or found.notes[a] != found.notes[b]
-
-  after_a = if a + 1 < found.contexts.size { a + 1 } else { 0 }
-  after_b = if b + 1 < found.contexts.size { b + 1 } else { 0 }
-  prove leads(notes[found.notes[a]], found.contexts[a], found.contexts[after_a])
-  prove leads(notes[found.notes[b]], found.contexts[b], found.contexts[after_b])
-  prove if a != b and found.notes[a] == found.notes[b] {
-    after_a == b and after_b == a and notes[found.notes[a]].relation == :same_as
-  }
 }
