@@ -39,18 +39,6 @@ None.
 - A bad record is reported before any loop.
 - The graph library that it uses holds 2^30 contexts and 2^30 notes, where "same as" counts twice.
   More stop the call, even if a record is bad.
-
-### Drafts
-- A draft treats bad records and the size limit as `build_sequence` does, and otherwise always
-  has a sequence.
-- Notes that say the same thing of the same two contexts are one statement, which is kept or set
-  aside whole. Context numbers decide this, and not deposits.
-- Where one wrong statement is the only mistake, there's one loop, the shortest there is.
-- A statement of a reported loop is a suspect exactly when the site would have no loop without it and
-  without all the statements of the other reported loops.
-- Each loop's suspects are set aside, or all its statements if it has none. If that would still leave
-  a loop, every statement of every reported loop is set aside instead. A draft never chooses among
-  suspects.
-- The sequence is what `build_sequence` would give without the notes that are set aside, except that
-  positions still refer to the caller's whole array. Every context stays.
-- An ordinary site of 10,000 contexts with twenty slips takes a second at most.
+- A draft has the same size limit.
+- Where one wrong statement is the only mistake, a draft has one loop, the shortest there is. With
+  more mistakes, which loops are reported, and so what's set aside, can depend on the notes' order.

@@ -4,7 +4,8 @@ Harris matrix. It merges contexts that are the same deposit, drops redundant lin
 limits through the sequence and reports contradictions. Your program draws the diagram.
 
 ## Using it
-Build the library, and then the demo, which prints one trench's sequence, a conflict and a loop:
+Build the library, and then the demo, which prints one trench's sequence, a conflict, a loop and a
+draft:
 
 ```sh
 stet release harris.stet --lib c -o dist/c
@@ -12,7 +13,7 @@ cc -O2 -Idist/c hosts/c/demo.c dist/c/harris_rt.c dist/c/harris_try.c dist/c/lib
 dist/demo
 ```
 
-There's one call. This program builds in the same way:
+There are two calls, `build_sequence` and `build_draft`. This program builds in the same way:
 
 ```c
 #include <inttypes.h>
@@ -62,12 +63,48 @@ for drawing.** Two deposits are in order only if links lead from one down to the
 
 dist/c/harris.h describes every field. The library keeps no state, so any thread can call it.
 
+## Drafts
+`build_sequence` gives no diagram while the notes have a loop. `build_draft` takes the same records,
+sets the doubtful notes aside and sequences the rest, so that digging can go on while they're checked.
+
+```c
+harris_DraftOrBadRecord draft;
+if (harris_try_build_draft(&heap, &records, &draft) == harris_RETURNED
+    && draft.kind == harris_DraftOrBadRecord_ok) {
+  for (size_t i = 0; i < draft.ok.set_aside.size; i++) {
+    printf("Check note %" PRId64 "\n", draft.ok.set_aside.data[i]);
+  }
+  // Draw draft.ok.sequence, as you would any other.
+}
+```
+
+| You get | Which is |
+|-|-|
+| `ok.sequence` | What `build_sequence` would give without the notes that are set aside. It has every context, and positions still refer to your whole array |
+| `ok.loops` | Each loop's `contexts` in order, and its `statements`, one for each step. A statement has its `notes` in rising order, and `is_suspect` |
+| `ok.set_aside` | The notes that the sequence does without, in rising order. With no loop there are none |
+| `failed` | The bad record that `build_sequence` would name |
+
+- **A statement** is all the notes that say the same thing of the same two contexts, such as "1 cuts 2"
+  and "2 below 1". Context numbers decide that, and not deposits. It's kept or set aside whole.
+- **A suspect** is a statement of a loop without which, and without all the statements of the other
+  reported loops, the site would have no loop. A loop may have several, or none.
+- **What's set aside** is each loop's suspects, or all its statements if it has none. If that would
+  still leave a loop, it's every statement of every reported loop. A draft never chooses among suspects.
+
+Say that the notes are 1 above 2, 2 above 5, 1 above 3, 3 above 4, 4 above 5, 5 cuts 1 and 1 below 5.
+The draft has one loop, through 1, 2 and 5. There's another way from 1 down to 5, so its only suspect is
+the statement of notes 5 and 6. Those are set aside, and the other five give the sequence.
+
+**A draft may keep a wrong note,** if that note closes no loop, or if there are more mistakes than
+loops. Its links and dates may then rest on that note.
+
 ## What's proved
 **Every call ends with an answer,** and never stops on a bug. That's for any site of up to a billion
-contexts and 500 million notes. The answer is `bad_record` exactly when there is one, and the record
-that it names exists and has that fault. Otherwise it's `circular` exactly when the notes have a loop,
-and a sequence when they don't. harris.stet and src/promises.stet have the exact wording of these
-promises.
+contexts and 500 million notes. The answer is a bad record exactly when there is one, and the record
+that it names exists and has that fault. Otherwise `build_draft` gives a draft, and `build_sequence`
+gives `circular` exactly when the notes have a loop, and a sequence when they don't. harris.stet,
+src/promises.stet and src/draft_promises.stet have the exact wording of these promises.
 
 In a sequence:
 - Each listed context is given once, and no other is. Contexts are merged exactly when the notes say
@@ -87,8 +124,22 @@ In a sequence:
   `latest` year. A structure has at most one conflict, whose notes lead from it to all that's listed.
 
 In `circular`:
-- Each loop's notes do form a loop, and no two loops share a note.
+- Each loop's notes do form a loop, which visits no context twice, and no two loops share a note.
 - No loop is missed: any loop in your notes has a note in common with one that's reported.
+
+In a draft:
+- The sequence is exactly what `build_sequence` gives for the notes that aren't set aside, with their
+  positions in your array. So all that's proved of a sequence holds over those notes: each is shown by
+  links or a merge, and no link, merge, date or conflict rests on a note that's set aside.
+- Each loop is real and visits no context twice. Each of its statements has all the notes that say
+  that thing, in rising order, and no others.
+- No two loops share a statement, and any loop in your notes shares one with a loop that's reported.
+- A statement is marked as a suspect exactly when it is one, and what's set aside is exactly as
+  Drafts says above. So only notes of a reported loop are set aside.
+- If dropping one statement from each reported loop would clear the site, those are all suspects and
+  are set aside.
+
+In the last two, "no loop" is stated as "some order of the contexts agrees with every remaining note".
 
 **Where the proofs stop.** They're about the library's own code, and take the claims of Stet's
 standard and graph libraries as given. A call still stops, with no answer, if it runs out of memory.
@@ -96,10 +147,10 @@ standard and graph libraries as given. A call still stops, with no answer, if it
 **Checked on every call:** that the site is within the size limit in NOTES.md, and that C has passed
 values that exist, such as one of the five relations. If not, the call stops.
 
-**Only tested,** by examples or against a slow model on over four thousand generated sites. Those
+**Only tested,** by examples or against a slow model on over ten thousand generated sites. Those
 have up to 155 contexts with any numbers, up to 100 wrong notes, and bad records of every kind.
-- that a loop visits no context twice, and that when one wrong note is the only mistake, its loop
-  is the shortest there is
+- that when one wrong note is the only mistake, or in a draft one wrong statement, its loop is the
+  shortest there is
 - that each deposit is on the highest level it can be, the order of the deposits within a level, and
   the order of the contexts within a deposit
 - that the bad record that's named is the first
@@ -107,7 +158,9 @@ have up to 155 contexts with any numbers, up to 100 wrong notes, and bad records
 - the C interface and the demo
 
 No limit on time is proved. A test checks that mistakes around a wide layer, and many separate ones,
-take at most eight times as long to find as the sound site takes to sequence.
+take at most eight times as long to find as the sound site takes to sequence. Others check that a draft
+with many separate mistakes takes at most twenty times as long, and that a draft of 10,000 contexts
+with twenty slips takes under a second.
 
 ## Speed
 hosts/c/large.c times the library. These are for about three notes to a context.
@@ -117,17 +170,21 @@ hosts/c/large.c times the library. These are for about three notes to a context.
 | Sound, with a find in each context | 0.02 s | 1 s |
 | With 100 wild notes that make loops | 0.2 s | 3 s |
 | Every note at random, which makes thousands of loops | 2 s | minutes |
+| A draft, with twenty slips and every note on both sheets | 0.07 s | 2 s |
+| A draft, with 100 wild notes | 0.2 s | 4 s |
 
 Separate mistakes are quick to find, however many there are. But where loops overlap, each can cost
 a search of them all, and so can each note of a loop that's thousands of layers deep. The time then
 grows with the square of the site's size. It does for a sound site too, though far more slowly.
+A draft takes about as long as finding the loops and sequencing the site twice, and each loop's
+suspects cost a few searches of what lies between its contexts.
 
 ## Where things are
 | Path | What it has |
 |-|-|
-| harris.stet | The call and its results |
+| harris.stet | The two calls and their results |
 | src/ | A module for each stage, with its tests |
 | src/lemmas/, proofs/ | The longer proofs, and those that Stet has saved |
-| tests/ | The slow model, and the sites that are drawn for it |
+| tests/ | The slow models, the sites that are drawn for them, and drafts that were worked out by hand |
 | hosts/c/ | The demo, what it prints, and the tests in C. test/hosts.sh builds and runs them |
 | NOTES.md | Open questions, and the smaller rules |
