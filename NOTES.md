@@ -1,7 +1,11 @@
 # Notes
 
 ## Open questions
-None.
+- **What should a find in 0 mean on a site that lists 0 among its contexts?** It's still a find in that
+  deposit, which gives dates and conflicts, so such a site can't have unstratified finds. Passing over
+  it would silently break rules 3 and 7. But if your program lists 0 just because the finds register
+  uses it, it gets a box for 0, dated by those finds, and should leave 0 out. Refusing 0 as a context
+  would end the doubt, but would refuse sites that are accepted today.
 
 ## Rules that must always hold
 1. Every order that we recorded is still in the simplified sequence.
@@ -18,6 +22,9 @@ None.
 9. Only notes of a reported loop are set aside, and each reported loop is real.
 10. If dropping one statement from each reported loop would clear the site, those statements are all
     named as suspects and set aside.
+11. Adding unstratified finds to a site changes nothing in its answer but the positions of the finds
+    after them. A find is unstratified if its context is 0, and the site doesn't list 0.
+12. A find with any other unlisted number is refused, unless it's intrusive.
 
 ## Other rules
 - Years are only compared, so the caller chooses the calendar. The demo writes 44 BC as -44.
