@@ -2,7 +2,7 @@
 part lemmas/dating
 
 import ./links { Link, are_top_down, reaches, reaches_on }
-import ./records { Context, Records, Structure, Year }
+import ./records { Context, Records, Structure, Year, unstratified }
 
 // A find or a structure, by its position in the records.
 pub type Source = find(Size) | structure(Size)
@@ -27,6 +27,7 @@ pub spec fn Evidence.is_in(self, records: Records, end: End) -> Bool {
     :find(at) => end == :earliest
       and records.finds.get(at) is some(find)
       and not find.is_intrusive
+      and not find.is_unstratified(records)
       and find.context == @context
       and find.earliest == @limit.year
     :structure(at) => records.structures.get(at) is some(structure)
@@ -50,7 +51,7 @@ pub fn gather_evidence(records: Records, end: End) -> List<Evidence> {
   }
 
   claim every at, find in records.finds {
-    if end == :earliest and not find.is_intrusive {
+    if end == :earliest and not find.is_intrusive and not find.is_unstratified(records) {
       result.has(Evidence {
         context: find.context,
         limit: Limit { year: find.earliest, source: :find(at) },
@@ -73,8 +74,9 @@ pub fn gather_evidence(records: Records, end: End) -> List<Evidence> {
   }
 
   if end == :latest { return evidence }
+  can_be_unstratified = not records.contexts.has(unstratified)
   for at, find in records.finds {
-    if find.is_intrusive { continue }
+    if find.is_intrusive or (can_be_unstratified and find.context == unstratified) { continue }
     evidence.push(Evidence {
       context: find.context,
       limit: Limit { year: find.earliest, source: :find(at) },

@@ -24,13 +24,24 @@ pub fn Note.order(self) -> Order? {
   }
 }
 
-// An object that was found in a context.
+// The number that the finds register gives a find from no deposit, such as one off the spoil heap.
+pub const unstratified: Context = 0
+
+// An object that was found on the site.
 pub data Find {
+  // Where it was found, or 0 if it's unstratified, in which case it's ignored. On a site that lists
+  // 0 among its contexts, 0 means that context.
   context: Context,
   // The first year in which it could have been made.
   earliest: Year,
   // Whether it got in after the deposit was formed, as down a burrow. If so, it's ignored.
   is_intrusive: Bool,
+}
+
+// Whether it comes from no deposit. A site that lists 0 has a deposit of that number, and passing
+// over the finds in it would lose their dates and hide their conflicts.
+pub spec fn Find.is_unstratified(self, records: Records) -> Bool {
+  @context == 0 and not records.contexts.has(0)
 }
 
 // A context whose own making is dated, as by an inscription or a document.
@@ -74,8 +85,10 @@ pub spec fn BadRecord.is_in(self, records: Records) -> Bool {
     :repeated_context(at) => at < listed.size and listed[..at].has(listed[at])
     :unknown_context_in_note(at) => records.notes.get(at) is some(note)
       and not (listed.has(note.subject) and listed.has(note.object))
-    :unknown_context_in_find(at) =>
-      records.finds.get(at) is some(find) and not find.is_intrusive and not listed.has(find.context)
+    :unknown_context_in_find(at) => records.finds.get(at) is some(find)
+      and not find.is_intrusive
+      and not find.is_unstratified(records)
+      and not listed.has(find.context)
     :unknown_context_in_structure(at) =>
       records.structures.get(at) is some(structure) and not listed.has(structure.context)
     :structure_ends_before_it_begins(at) => records.structures.get(at) is some(structure)
@@ -85,11 +98,14 @@ pub spec fn BadRecord.is_in(self, records: Records) -> Bool {
   }
 }
 
-// Whether each context is listed once, and the other records name only those and make sense.
+// Whether each context is listed once, and the other records name only those and make sense. An
+// intrusive or unstratified find needn't name one.
 pub spec fn Records.are_usable(self) -> Bool {
   are_distinct(@contexts)
     and (every note in @notes { @contexts.has(note.subject) and @contexts.has(note.object) })
-    and (every find in @finds { find.is_intrusive or @contexts.has(find.context) })
+    and (every find in @finds {
+      find.is_intrusive or find.is_unstratified(self) or @contexts.has(find.context)
+    })
     and (every structure in @structures { @contexts.has(structure.context) })
     and (every structure in @structures {
       if structure.earliest is some(first) and structure.latest is some(last) { first <= last }
@@ -133,7 +149,8 @@ pub fn Records.validate(self) fails BadRecord {
   }
 
   for at, find in @finds {
-    if not find.is_intrusive and not listed.has(find.context) { fail :unknown_context_in_find(at) }
+    if find.is_intrusive or find.context == unstratified { continue }
+    if not listed.has(find.context) { fail :unknown_context_in_find(at) }
   }
 
   for at, structure in @structures {

@@ -2,7 +2,7 @@
 import /harris { Sequence, build_sequence }
 import /src/dating { Limit, Source }
 import /src/loops { Loop }
-import /src/records { BadRecord, Context, Note, Records, Relation }
+import /src/records { BadRecord, Context, Find, Note, Records, Relation }
 import ./digs { Dig, random_dig }
 
 // For each context, those that the notes put at or under it.
@@ -91,10 +91,16 @@ fn expect_first_notes(records: Records, sequence: Sequence) {
   }
 }
 
+// A find in 0 is from no deposit, unless the site has given that number to one.
+fn is_unstratified(find: Find, records: Records) -> Bool {
+  find.context == 0 and records.contexts.all(context => context != 0)
+}
+
 // The limits that a context could rightly be given at each end, before the tightest is chosen.
 fn Model.earliest_limits(self, records: Records, context: Context) -> List<Limit> {
   var limits = List<Limit>()
   for at, find in records.finds {
+    if is_unstratified(find, records) { continue }
     if not find.is_intrusive and @is_at_or_over(context, find.context) {
       limits.push(Limit { year: find.earliest, source: :find(at) })
     }
@@ -220,7 +226,7 @@ pub fn bad_records(records: Records) -> List<BadRecord> {
   }
 
   for at, find in records.finds {
-    if not (find.is_intrusive or listed.has(find.context)) {
+    if not (find.is_intrusive or is_unstratified(find, records) or listed.has(find.context)) {
       bad.push(:unknown_context_in_find(at))
     }
   }

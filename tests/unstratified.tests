@@ -1,0 +1,88 @@
+// Finds that come from no deposit, which have the context number 0.
+import /harris { Sequence, build_draft, build_sequence }
+import /src/conflicts { Conflict }
+import /src/dating { Evidence, Limit }
+import /src/helpers { above, coin, intrusive_coin, site, wall }
+import /src/records { BadRecord, Records }
+
+// The sequence of a site with no loop, which both calls have to give.
+fn sequence_of(records: Records) -> Sequence {
+  sequence = build_sequence(records)
+  draft = build_draft(records)
+  expect draft.sequence == sequence and draft.loops.is_empty() and draft.set_aside.is_empty()
+  sequence
+}
+
+fn expect_refusal(records: Records, bad: BadRecord) {
+  expect build_sequence(records) fails :bad_record(named) and named == bad
+  expect build_draft(records) fails named and named == bad
+}
+
+test "a coin off the spoil heap dates nothing, but is counted in positions" {
+  sequence = sequence_of(site([1, 2], [above(1, 2)], [coin(0, 1600), coin(2, 98)]))
+  expect sequence.deposits.size == 2 and sequence.links.size == 1
+  expect sequence.deposits.all(
+    deposit => deposit.not_before == Limit { year: 98, source: :find(1) }
+  )
+}
+
+test "an unstratified find is in no conflict" {
+  notes = [above(1, 2)]
+  built = [wall(1, none, 100)]
+  finds = [coin(0, 400), coin(2, 130), intrusive_coin(0, 500)]
+  late = Evidence { context: 2, limit: Limit { year: 130, source: :find(1) } }
+  expect sequence_of(site([1, 2], notes, finds, built)).conflicts
+    == [Conflict { structure: 0, too_late: [late], notes: [0] }]
+
+  sequence = sequence_of(site([1, 2], notes, [finds[0], finds[2]], built))
+  expect sequence.conflicts.is_empty() and sequence.deposits.size == 2
+  expect sequence.deposits.all(
+    deposit => deposit.not_before is none and deposit.not_after?.year == 100
+  )
+}
+
+test "a find with any other unlisted number is still refused, unless it's intrusive" {
+  slip = each(9, -1, 1 << 32, Int.min_value(), Int.max_value())
+  notes = [above(1, 2)]
+  expect_refusal(site([1, 2], notes, [coin(0, 50), coin(slip, 60)]), :unknown_context_in_find(1))
+  expect sequence_of(site([1, 2], notes, [coin(0, 50), intrusive_coin(slip, 60)]))
+    == sequence_of(site([1, 2], notes))
+}
+
+test "a note or a structure can't be unstratified" {
+  finds = [coin(0, 50)]
+  expect_refusal(site([1, 2], [above(1, 2), above(2, 0)], finds), :unknown_context_in_note(1))
+  expect_refusal(
+    site([1, 2], [above(1, 2)], finds, [wall(0, none, 100)]),
+    :unknown_context_in_structure(0),
+  )
+}
+
+test "a site with a loop may have unstratified finds" {
+  notes = [above(1, 2), above(2, 3), above(3, 1), above(3, 4)]
+  finds = [coin(0, 300), coin(4, 200)]
+  records = site([1, 2, 3, 4], notes, finds)
+  expect build_sequence(records) fails :circular([only]) and only.notes.sorted() == [0, 1, 2]
+
+  draft = build_draft(records)
+  deposits =
+    records.contexts.map(context => draft.sequence.deposits[draft.sequence.deposit_of[context]])
+
+  limit = Limit { year: 200, source: :find(1) }
+  expect draft.set_aside == [0, 1, 2]
+  expect deposits.map(deposit => deposit.not_before) == [none, none, limit, limit]
+  expect deposits.all(deposit => deposit.not_after is none)
+}
+
+test "there can be unstratified finds before anything is dug" {
+  expect sequence_of(site([], finds: [coin(0, -44), coin(0, 0)]))
+    == Sequence { deposits: [], deposit_of: Map(), links: [], conflicts: [] }
+}
+
+test "on a site that lists 0, a find in it still gives dates and conflicts" {
+  sequence = sequence_of(site([1, 0], [above(1, 0)], [coin(0, 130)], [wall(1, none, 100)]))
+  limit = Limit { year: 130, source: :find(0) }
+  expect sequence.deposits.map(deposit => deposit.not_before) == [limit, limit]
+  expect sequence.conflicts
+    == [Conflict { structure: 0, too_late: [Evidence { context: 0, limit }], notes: [0] }]
+}
