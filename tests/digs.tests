@@ -109,6 +109,22 @@ pub fn Dig.add_slips(edit self, seed: u64, count: Size) {
   }
 }
 
+// Adds finds in 0, anywhere among the others. Returns the positions that those others then have.
+pub fn Dig.add_finds_in_0(edit self, seed: u64, count: Size) -> ignorable List<Size> {
+  var rng = random.new(seed), positions = List<Size>.filled_by(@finds.size, at => at)
+  for _ in 0..count {
+    at = rng.below(@finds.size + 1)
+    years = [rng.below(9) - 4, 1600, Int.min_value(), Int.max_value()]
+    find = Find { context: 0, earliest: pick(edit rng, years), is_intrusive: rng.below(4) == 0 }
+    @finds.insert(at, find)
+    for edit position in positions {
+      if position >= at { position += 1 }
+    }
+  }
+
+  positions
+}
+
 // Writes most notes again, as they might be on the other context's sheet.
 pub fn Dig.fill_in_both_sheets(edit self, seed: u64) {
   var rng = random.new(seed)

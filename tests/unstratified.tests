@@ -1,9 +1,11 @@
 // Finds that come from no deposit, which have the context number 0.
-import /harris { Sequence, build_draft, build_sequence }
+import /harris { Draft, Sequence, build_draft, build_sequence }
 import /src/conflicts { Conflict }
 import /src/dating { Evidence, Limit }
 import /src/helpers { above, coin, intrusive_coin, site, wall }
 import /src/records { BadRecord, Records }
+import ./digs { Dig, random_dig }
+import ./model { expect_agreement }
 
 // The sequence of a site with no loop, which both calls have to give.
 fn sequence_of(records: Records) -> Sequence {
@@ -85,4 +87,70 @@ test "on a site that lists 0, a find in it still gives dates and conflicts" {
   expect sequence.deposits.map(deposit => deposit.not_before) == [limit, limit]
   expect sequence.conflicts
     == [Conflict { structure: 0, too_late: [Evidence { context: 0, limit }], notes: [0] }]
+}
+
+// Each of these names a find by its item of `positions` instead.
+fn moved_limit(limit: Limit, positions: [Size]) -> Limit {
+  if limit.source is :find(at) { Limit { ..limit, source: :find(positions[at]) } } else { limit }
+}
+
+fn moved_bad_record(bad: BadRecord, positions: [Size]) -> BadRecord {
+  if bad is :unknown_context_in_find(at) { :unknown_context_in_find(positions[at]) } else { bad }
+}
+
+fn moved_sequence(take sequence: Sequence, positions: [Size]) -> Sequence {
+  for edit deposit in sequence.deposits {
+    deposit.not_before = deposit.not_before.map(limit => moved_limit(limit, positions))
+  }
+
+  for edit conflict in sequence.conflicts {
+    for edit item in conflict.too_late { item.limit = moved_limit(item.limit, positions) }
+  }
+
+  sequence
+}
+
+fn expect_same_answers(before: Records, after: Records, positions: [Size]) {
+  draft = build_draft(before) catch bad {
+    expect_refusal(after, moved_bad_record(bad, positions))
+    return
+  }
+
+  expect build_draft(after)
+    == Draft { ..draft, sequence: moved_sequence(draft.sequence, positions) }
+  sequence = build_sequence(before) catch :circular(loops) {
+    expect build_sequence(after) fails :circular(others) and others == loops
+    return
+  }
+
+  expect build_sequence(after) == moved_sequence(sequence, positions)
+}
+
+// Returns the kind of answer, so that a test can see that its sites aren't all alike.
+fn expect_no_change(seed: u64, size: Size, added: Size) -> ignorable Text {
+  var before = random_dig(seed, size, Int(seed % 3), 1 + Int(seed % 2))
+  before.add_slips(seed, Int(seed % 5) / 2)
+  var after = copy before
+  positions = after.add_finds_in_0(seed, added)
+  answer = expect_agreement(after.records())
+  if before.contexts.has(0) { return "0 is listed" }
+  expect_same_answers(before.records(), after.records(), positions)
+  answer
+}
+
+test "adding unstratified finds changes nothing but the positions of the others" {
+  set_time_limit(120s)
+  var answers = Map<Text, Int>()
+  for seed in 0..4000 {
+    answers.increment(expect_no_change(u64(seed), 1 + seed % 13, 1 + seed % 7))
+  }
+
+  kinds = ["sound", "conflicts", "loops", "unknown_context_in_find", "0 is listed"]
+  expect kinds.all(kind => answers[kind] > 50)
+}
+
+type UpTo40 = Int where 0 <= it <= 40
+
+test "unstratified finds change no site from any seed" (seed: u64, size: UpTo40, added: UpTo40) {
+  expect_no_change(seed, size + 1, added)
 }
