@@ -7,6 +7,9 @@
 
 #define COUNT(array) (sizeof(array) / sizeof *(array))
 
+// The finds register's context number for a find from no deposit. It's never listed as a context.
+enum { UNSTRATIFIED = 0 };
+
 static const char *const relation_words[] = {
   [harris_Relation_above] = "lies above",
   [harris_Relation_below] = "lies below",
@@ -83,6 +86,15 @@ static void print_sequence(const harris_Records *records, const harris_Sequence 
     print_contexts(&deposits[link->lower]);
     printf(", for ");
     print_note(records, link->note);
+  }
+}
+
+static void print_unstratified(const harris_Records *records) {
+  for (size_t i = 0; i < records->finds.size; i++) {
+    if (records->finds.data[i].context != UNSTRATIFIED) continue;
+    printf("Find %zu, of ", i);
+    print_year(records->finds.data[i].earliest);
+    printf(", is unstratified and dates nothing.\n");
   }
 }
 
@@ -180,6 +192,7 @@ int main(void) {
   harris_Find finds[] = {
     {.context = RUBBLE, .earliest = 98},  // A coin of Trajan.
     {.context = HEARTH, .earliest = -44},  // A coin of Caesar.
+    {.context = UNSTRATIFIED, .earliest = 364},  // A coin of Valens, off the spoil heap.
     {.context = PIT_FILL, .earliest = 330},  // A coin of Constantine.
     {.context = HEARTH, .earliest = 1600, .is_intrusive = true},  // A clay pipe, in a burrow.
   };
@@ -193,8 +206,9 @@ int main(void) {
     .structures = {structures, COUNT(structures)},
   };
   report("The trench as it was recorded", &records);
+  print_unstratified(&records);
 
-  finds[3].is_intrusive = false;
+  finds[4].is_intrusive = false;
   report("If nobody had noticed the burrow", &records);
 
   notes[9].object = PIT;
@@ -203,7 +217,7 @@ int main(void) {
   notes[9].object = 1080;
   report("If it had a number that was never given out", &records);
 
-  finds[3].is_intrusive = true;
+  finds[4].is_intrusive = true;
   notes[9].object = CLAY;
   harris_Note with_slip[COUNT(notes) + 2] = {
     [COUNT(notes)] = {.subject = RUBBLE, .relation = harris_Relation_above, .object = PIT_FILL},

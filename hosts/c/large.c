@@ -327,6 +327,26 @@ static void drafts_with_twenty_slips(void) {
   }
 }
 
+// The other sites list 0, so this one renumbers it. Searching the contexts for 0 at each find would
+// take many times as long as the site does without them.
+static void many_unstratified_finds(void) {
+  one_deep_stack();
+  contexts[0] = notes[0].subject = count;
+  date_structure(count, 100);
+  double bare_ms = best_time(harris_SequenceOrProblem_ok);
+
+  while (find_count < count - 1) finds[find_count++] = (harris_Find){.context = 0, .earliest = 1600};
+  finds[find_count++] = (harris_Find){.context = count - 1, .earliest = 98};
+  print_time("a draft of the next site", call_for_draft());
+  assert(draft.ok.sequence.conflicts.size == 0);
+
+  double ms = best_time(harris_SequenceOrProblem_ok);
+  finish("a stack, with unstratified finds", ms);
+  assert(result.ok.deposits.size == count && result.ok.conflicts.size == 0 && ms < 8 * bare_ms);
+  assert(result.ok.deposits.data[0].not_before.value.source.find == (int64_t)count - 1);
+  contexts[0] = 0;
+}
+
 int main(int argc, char **argv) {
   count = argc > 1 ? strtoul(argv[1], NULL, 10) : 10000;
   assert(count >= 1000 && count % WIDTH == 0);
@@ -344,4 +364,5 @@ int main(int argc, char **argv) {
   one_wrong_note_in_each_pit();
   many_separate_mistakes();
   drafts_with_twenty_slips();
+  many_unstratified_finds();
 }
