@@ -65,6 +65,7 @@ export fn build_sequence(records: Records) -> Sequence fails Problem {
   }
 
   claim if succeeds { result.is_on_levels() }
+  claim if succeeds { result.loses_no_find(records) }
   claim if succeeds { result.names_true_sources(records) }
   claim if succeeds { result.respects_every_date(records) }
   claim if succeeds { result.prefers_own_sources(records, :earliest) }
@@ -177,6 +178,7 @@ export fn build_draft(records: Records) -> Draft fails BadRecord {
   }
 
   claim if succeeds { result.sequence.invents_no_order(records) }
+  claim if succeeds { result.sequence.loses_no_find(records) }
   claim if succeeds {
     every note in result.set_aside { is_reported(note, result.loops) }
   }

@@ -75,8 +75,15 @@ spec fn Sequence.is_in_or_above(self, context: Context, deposit: Int) -> Bool {
   @deposit_of.get(context) is some(home) and reaches(@links, home, deposit)
 }
 
+// No find is lost to a slip of the pen: each is in a deposit, is intrusive or has the number 0.
+spec fn Sequence.loses_no_find(self, records: Records) -> Bool {
+  every find in records.finds {
+    @deposit_of.has(find.context) or find.is_intrusive or find.context == 0
+  }
+}
+
 // Each limit names a record that gives that very year and applies to the deposit. It's never an
-// intrusive find.
+// intrusive find, or an unstratified one, which is in no deposit.
 spec fn Sequence.names_true_sources(self, records: Records) -> Bool {
   (every at, deposit in @deposits {
     if deposit.not_before is some(limit) {
@@ -163,7 +170,8 @@ spec fn Sequence.lists_all_that_is_too_late(self, records: Records) -> Bool {
   }
 }
 
-// What a conflict lists is in the records, is never an intrusive find, and really is too late.
+// What a conflict lists is in the records, is never an intrusive or unstratified find, and really
+// is too late.
 spec fn Sequence.has_only_true_conflicts(self, records: Records) -> Bool {
   every conflict in @conflicts {
     conflict.too_late.size > 0
