@@ -46,7 +46,7 @@ int main(void) {
 |-|-|
 | `contexts` | The site's own number for each floor, pit or layer, once each |
 | `notes` | A subject, `above`, `below`, `cuts`, `cut_by` or `same_as`, and an object |
-| `finds` | A context, the earliest year that the find could have been made, and whether it's intrusive |
+| `finds` | A context, or 0 if it's unstratified, the earliest year that the find could have been made, and whether it's intrusive |
 | `structures` | A context that's dated itself, with the earliest and latest years of its building, if known |
 
 | You get | Which is |
@@ -56,12 +56,28 @@ int main(void) {
 | `ok.links` | The lines between the boxes, each with a note that records it |
 | `ok.conflicts` | Structures that seal something later than themselves, each with what's too late and the notes between them |
 | `failed.circular` | In place of a sequence, the loops in the notes. They share no note, so each needs its own correction |
-| `failed.bad_record` | The first record that repeats a context, names an unlisted one or has its dates backward |
+| `failed.bad_record` | The first record that repeats a context, names an unlisted one or has its dates backward. An intrusive or unstratified find is never bad |
 
 Results name a note, a find or a structure by its position in your array, from 0. **Levels are only
 for drawing.** Two deposits are in order only if links lead from one down to the other.
 
 dist/c/harris.h describes every field. The library keeps no state, so any thread can call it.
+
+## Unstratified finds
+A find that comes from no deposit, such as a coin off the spoil heap, is unstratified. Give it the
+context 0, anywhere among the finds, and leave 0 out of `contexts`:
+
+```c
+harris_Find finds[] = {{.context = 0, .earliest = 1600}, {.context = 1002, .earliest = 98}};
+```
+
+Both calls pass over it, whatever its year and whether or not it's intrusive. It gives no limit, is in
+no conflict and gets no box. It's still counted in positions, so the coin of 98 here is find 1. A find
+with any other unlisted number is a bad record unless it's intrusive, and so is a note or a structure
+that names an unlisted 0.
+
+**If you list 0 in `contexts`, it's a context like any other.** It gets a box, and the finds in 0 date
+it, so that site can have no unstratified finds.
 
 ## Drafts
 `build_sequence` gives no diagram while the notes have a loop. `build_draft` takes the same records,
@@ -106,6 +122,9 @@ that it names exists and has that fault. Otherwise `build_draft` gives a draft, 
 gives `circular` exactly when the notes have a loop, and a sequence when they don't. harris.stet,
 src/promises.stet and src/draft_promises.stet have the exact wording of these promises.
 
+An unstratified find is never a bad record. A find with any other unlisted number always gets the
+site refused, unless it's intrusive.
+
 In a sequence:
 - Each listed context is given once, and no other is. Contexts are merged exactly when the notes say
   that they're the same, directly or through others.
@@ -117,7 +136,7 @@ In a sequence:
   beneath it. Its `not_after` is the earliest of the latest years of the structures in or above it.
 - Each limit names a find or a structure that gives that year and applies to that deposit, and it's
   one in the deposit itself if any there gives that year. No limit and no conflict comes from an
-  intrusive find.
+  intrusive or unstratified find.
 - There are conflicts exactly when some deposit's range ends before it begins. They list every find
   and structure that's too late for its own deposit, and no others.
 - Each of those is listed once, under a structure in or above its deposit that has the earliest
@@ -153,6 +172,8 @@ have up to 155 contexts with any numbers, up to 100 wrong notes, and bad records
   shortest there is
 - that each deposit is on the highest level it can be, the order of the deposits within a level, and
   the order of the contexts within a deposit
+- that adding unstratified finds changes nothing at all in either call's answer but the positions of
+  the finds after them
 - that the bad record that's named is the first
 - that a conflict has no needless or repeated note
 - the C interface and the demo
@@ -160,7 +181,8 @@ have up to 155 contexts with any numbers, up to 100 wrong notes, and bad records
 No limit on time is proved. A test checks that mistakes around a wide layer, and many separate ones,
 take at most eight times as long to find as the sound site takes to sequence. Others check that a draft
 with many separate mistakes takes at most twenty times as long, and that a draft of 10,000 contexts
-with twenty slips takes under a second.
+with twenty slips takes under a second. One more checks that as many unstratified finds as contexts
+make a call at most eight times as slow.
 
 ## Speed
 hosts/c/large.c times the library. These are for about three notes to a context.
@@ -185,6 +207,6 @@ suspects cost a few searches of what lies between its contexts.
 | harris.stet | The two calls and their results |
 | src/ | A module for each stage, with its tests |
 | src/lemmas/, proofs/ | The longer proofs, and those that Stet has saved |
-| tests/ | The slow models, the sites that are drawn for them, and drafts that were worked out by hand |
+| tests/ | The slow models, the sites that are drawn for them, and cases that were worked out by hand |
 | hosts/c/ | The demo, what it prints, and the tests in C. test/hosts.sh builds and runs them |
 | NOTES.md | Open questions, and the smaller rules |
