@@ -122,8 +122,9 @@ that it names exists and has that fault. Otherwise `build_draft` gives a draft, 
 gives `circular` exactly when the notes have a loop, and a sequence when they don't. harris.stet,
 src/promises.stet and src/draft_promises.stet have the exact wording of these promises.
 
-An unstratified find is never a bad record. A find with any other unlisted number always gets the
-site refused, unless it's intrusive.
+An intrusive or unstratified find is never a bad record, gives no limit and is in no conflict, so the
+rules below are about the other finds. A find in 0 is unstratified only if you don't list 0. A find
+with any other unlisted number always gets the site refused, unless it's intrusive.
 
 In a sequence:
 - Each listed context is given once, and no other is. Contexts are merged exactly when the notes say
@@ -135,8 +136,7 @@ In a sequence:
 - A deposit's `not_before` is the latest of the earliest years of the finds and structures in or
   beneath it. Its `not_after` is the earliest of the latest years of the structures in or above it.
 - Each limit names a find or a structure that gives that year and applies to that deposit, and it's
-  one in the deposit itself if any there gives that year. No limit and no conflict comes from an
-  intrusive or unstratified find.
+  one in the deposit itself if any there gives that year.
 - There are conflicts exactly when some deposit's range ends before it begins. They list every find
   and structure that's too late for its own deposit, and no others.
 - Each of those is listed once, under a structure in or above its deposit that has the earliest
@@ -149,7 +149,8 @@ In `circular`:
 In a draft:
 - The sequence is exactly what `build_sequence` gives for the notes that aren't set aside, with their
   positions in your array. So all that's proved of a sequence holds over those notes: each is shown by
-  links or a merge, and no link, merge, date or conflict rests on a note that's set aside.
+  links or a merge, and no link, merge, date or conflict rests on a note that's set aside. A limit or
+  a conflict that needs such a note is missing from the draft.
 - Each loop is real and visits no context twice. Each of its statements has all the notes that say
   that thing, in rising order, and no others.
 - No two loops share a statement, and any loop in your notes shares one with a loop that's reported.
@@ -158,13 +159,15 @@ In a draft:
 - If dropping one statement from each reported loop would clear the site, those are all suspects and
   are set aside.
 
-In the last two, "no loop" is stated as "some order of the contexts agrees with every remaining note".
+In those last two rules, a site counts as clear of loops if its contexts can be put on levels that
+agree with every remaining note.
 
 **Where the proofs stop.** They're about the library's own code, and take the claims of Stet's
 standard and graph libraries as given. A call still stops, with no answer, if it runs out of memory.
 
 **Checked on every call:** that the site is within the size limit in NOTES.md, and that C has passed
-values that exist, such as one of the five relations. If not, the call stops.
+values that exist, such as one of the five relations. If not, the call stops. Pointers aren't checked,
+and nor is whether an array is as long as you say, so a mistake there can crash your program.
 
 **Only tested,** by examples or against a slow model on over ten thousand generated sites. Those
 have up to 155 contexts with any numbers, up to 100 wrong notes, and bad records of every kind.
@@ -182,7 +185,8 @@ No limit on time is proved. A test checks that mistakes around a wide layer, and
 take at most eight times as long to find as the sound site takes to sequence. Others check that a draft
 with many separate mistakes takes at most twenty times as long, and that a draft of 10,000 contexts
 with twenty slips takes under a second. One more checks that as many unstratified finds as contexts
-make a call at most eight times as slow.
+make a call at most eight times as slow. Those tests cover only certain shapes of site, and REVIEWS.md
+has others that are far slower.
 
 ## Speed
 hosts/c/large.c times the library. These are for about three notes to a context.
