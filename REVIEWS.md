@@ -53,3 +53,43 @@ Each of these was seen, and could hurt a user. None is counted as a bug.
 - **A freed heap has to be zeroed before it's used again,** and README.md doesn't say so. Otherwise
   the call stops, and `harris_stopped()` is NULL. So README.md's draft example does nothing, silently,
   if it's put after the first example's `harris_free_heap`.
+
+## 2027-01-08, a second review, at f787f57
+No new bug was found. The code hasn't changed since the review above, so its bug is still open.
+
+### What was tried
+All of it was through the release build's C interface. The first three went through both calls,
+against a new slow model.
+- Every list of up to five orders and "same as" notes among four contexts, with tied dates and an
+  intrusive and an unstratified find. That's 12 million sites.
+- 2.7 million sites thick with "same as", each with one note added at random. In the million where
+  dropping one note would clear the loops, just one was reported, and it was the shortest.
+- The whole answer for 1,441 simulated digs of 1,000 to 70,000 contexts, laid down layer by layer with
+  pits, split floors, late finds and up to 24 slips. The review above checked answers up to 200.
+- Twenty slips on 6,600 sites of 10,000 contexts that mix deep and wide phases. No draft took 0.1 s.
+- For time, at 10,000 contexts: a column that has slid by a row, relations reversed or misread as
+  "same as", each note given 16 times, two million finds, and numbers that differ only in their high
+  bits. Also a note for every pair of 2,000 layers, and at 100,000 contexts, a slip in each of hundreds
+  of trenches, and one floor in 100,000 pieces. None took 3 s.
+- Failing each of a draft's 377 allocations in turn, 20,000 rounds of calling and dropping, and freeing
+  on another thread. Nothing leaked.
+- Read-only arrays that end at a page's edge and are gone before the answer is read, rubbish in padding
+  and in unknown years, a `bool` that isn't 0 or 1, and a loop of 200,000 notes on a stack of 128 KB.
+- The demo as C99, linked statically, with link-time optimization, and in a shared library.
+
+### For the owner to decide
+Each of these was seen, and could hurt a user. None is counted as a bug.
+- **A tangle in one trench can cost an unrelated trench its right notes.** Take 11 above 12, 12 above
+  14, 11 above 13, 13 above 14, the slip 14 above 11, and a find of 98 in 14. A draft sets aside only
+  the slip. Now add 1 above 3, 2 above 4, 5 above 1, 3 above 2, 1 above 4, 3 above 5, 4 above 3, 5 same
+  as 4 and 5 above 2. The first two notes are set aside too, so 12 loses its links and its date. That's
+  README.md's rule of "every statement of every reported loop". On 1,000 digs of 3,000 contexts, it
+  applied to 2 with twenty slips and to 52 with a hundred, and set aside three or four times the notes.
+- **A find can't be passed as undated,** and README.md doesn't say what to do with one. If its
+  `earliest` is left unset, that's the year 0. So with 1 above 2, 1 built by -27 and such a find in 2,
+  both deposits are not before 0, and there's a conflict.
+- **Two digs that use the same numbers are slow to report, and can't be canceled.** With both digs'
+  notes on one list of 10,000 contexts, one numbered from the top and one from the bottom, and about
+  160,000 notes in all, `build_sequence` took up to 20 s. README.md warns of overlapping loops.
+- **The size limit is far beyond what finishes in good time.** A sound dig of a million contexts and
+  4.5 million notes took three minutes in either call. README.md says that time grows with the square.
