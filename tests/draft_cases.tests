@@ -23,6 +23,8 @@ fn links(draft: Draft) -> List<(Int, Int, Size)> {
   )
 }
 
+fn linked_notes(draft: Draft) -> List<Size> { draft.sequence.links.map(link => link.note).sorted() }
+
 fn levels(draft: Draft, contexts: [Int]) -> List<Size> {
   contexts.map(context => draft.sequence.deposits[draft.sequence.deposit_of[context]].level)
 }
@@ -115,24 +117,78 @@ test "statements go by context" {
   expect links(draft) == [(3, 1, 1)]
 }
 
+// Without the suspects of its two loops, 3, 4 and 5 are a tangle.
+const muddle: List<Note> = [
+  above(1, 3),
+  above(2, 4),
+  above(5, 1),
+  above(3, 2),
+  above(1, 4),
+  above(3, 5),
+  above(4, 3),
+  same(5, 4),
+  above(5, 2),
+]
+
+// Only its last note is wrong.
+const other_trench: List<Note> = [
+  above(11, 12),
+  above(12, 14),
+  above(11, 13),
+  above(13, 14),
+  above(14, 11),
+]
+
 test "the suspects aren't enough" {
-  notes = [
-    above(1, 3),
-    above(2, 4),
-    above(5, 1),
-    above(3, 2),
-    above(1, 4),
-    above(3, 5),
-    above(4, 3),
-    same(5, 4),
-    above(5, 2),
-  ]
-  draft = build_draft(site([1, 2, 3, 4, 5], notes))
+  draft = build_draft(site([1, 2, 3, 4, 5], muddle))
 
   // Other loops would be right too, but it's these that leave notes 5, 6 and 7 as a loop.
   expect statements(draft) == [[[0], [2], [5]], [[1], [3], [6]]]
-  expect suspects(draft) == [[[1]], [[2]]] and draft.set_aside == [0, 1, 2, 3, 5, 6]
-  expect links(draft).map(link => link.2).sorted() == [4, 8]
+  expect suspects(draft) == [[[1]], [[2]]] and draft.set_aside == [1, 2, 5, 6]
+  expect linked_notes(draft) == [0, 3, 4, 8]
+  expect draft.sequence.deposits.map(deposit => deposit.contexts) == [[1], [3], [4, 5], [2]]
+  expect levels(draft, [1, 2, 3, 4, 5]) == [0, 2, 1, 1, 1]
+}
+
+test "a muddle in one trench costs another nothing" {
+  draft = build_draft(site([1, 2, 3, 4, 5, 11, 12, 13, 14], muddle + other_trench, [coin(14, 98)]))
+  expect statements(draft)[2] == [[9], [10], [13]] and suspects(draft)[2] == [[13]]
+  expect draft.set_aside == [1, 2, 5, 6, 13]
+  expect linked_notes(draft) == [0, 3, 4, 8, 9, 10, 11, 12]
+  expect earliest_years(draft, [11, 12, 13, 14]) == [98, 98, 98, 98]
+}
+
+test "a statement with only one context in a tangle is kept" {
+  notes = muddle + other_trench + [same(11, 3)]
+  draft = build_draft(site([1, 2, 3, 4, 5, 11, 12, 13, 14], notes, [coin(14, 98)]))
+  expect draft.set_aside == [1, 2, 5, 6, 13]
+  expect linked_notes(draft) == [0, 3, 4, 8, 9, 10, 11, 12]
+  expect draft.sequence.deposit_of[3] == draft.sequence.deposit_of[11]
+  expect earliest_years(draft, [1, 2, 4, 5]) == [98, none, none, none]
+}
+
+test "a \"same as\" in a tangle is set aside" {
+  notes = [
+    above(4, 5),
+    above(5, 1),
+    above(4, 3),
+    above(2, 4),
+    above(3, 2),
+    above(2, 5),
+    above(1, 2),
+    above(5, 3),
+    same(1, 4),
+  ]
+  draft = build_draft(site([1, 2, 3, 4, 5], notes))
+  expect statements(draft) == [[[0], [1], [8]], [[2], [3], [4]]]
+  expect suspects(draft) == [[[1]], [[4]]] and draft.set_aside == [1, 3, 4, 8]
+  expect draft.sequence.deposits.size == 5 and linked_notes(draft) == [0, 5, 6, 7]
+}
+
+test "contexts that are merely the same are no tangle" {
+  notes = muddle + [same(11, 12)] + other_trench[1..]
+  draft = build_draft(site([1, 2, 3, 4, 5, 11, 12, 13, 14], notes))
+  expect statements(draft)[2] == [[9], [10], [13]] and draft.set_aside == [1, 2, 5, 6, 13]
 }
 
 const edges: List<Note> = [above(1, 1), same(1, 1), above(1, 2)]
