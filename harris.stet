@@ -12,7 +12,7 @@ import ./src/merging { is_grouping, noted_as_same }
 import ./src/ranking { Ranking, can_be_ranked }
 import ./src/records { BadRecord, Context, Records, are_distinct }
 import ./src/selection { Selection, leave_out }
-import ./src/set_aside { are_to_set_aside, notes_to_set_aside }
+import ./src/set_aside { are_to_set_aside, is_in_a_tangle, notes_to_set_aside }
 import ./src/statements {
   DraftLoop, clear_the_site, find_draft_loops, is_reported, name_their_suspects, share_no_statement,
 }
@@ -184,6 +184,7 @@ export fn build_draft(records: Records) -> Draft fails BadRecord {
   }
 
   claim if succeeds { result.names_every_cure(records) }
+  claim if succeeds { result.spares_other_statements(records) }
 
   records.validate()
   loops = find_draft_loops(records)

@@ -43,6 +43,21 @@ spec fn Draft.names_only_kept_notes(self, records: Records) -> Bool {
     }
 }
 
+// Trouble elsewhere costs a loop nothing. If it has a suspect, then each of its other statements is
+// kept, unless both its contexts are in one tangle.
+spec fn Draft.spares_other_statements(self, records: Records) -> Bool {
+  every found in @loops {
+    every statement in found.statements {
+      if not statement.is_suspect and any other in found.statements { other.is_suspect } {
+        every at in statement.notes {
+          not @set_aside.has(at)
+            or (records.notes.get(at) is some(note) and is_in_a_tangle(note, @loops, records))
+        }
+      }
+    }
+  }
+}
+
 // Each loop in the notes has one that's in a reported loop.
 spec fn Draft.misses_no_loop(self, records: Records) -> Bool {
   every other: Loop {

@@ -24,6 +24,16 @@ pub spec fn Ranking.agrees_with(self, records: Records, note: Note) -> Bool {
   agrees(note, @of_context(records, note.subject), @of_context(records, note.object))
 }
 
+// Whether a note leads to no lesser rank. Contexts lead to each other, by some notes, exactly when
+// they're tied in every ranking that allows those notes.
+pub spec fn Ranking.allows(self, records: Records, note: Note) -> Bool {
+  @agrees_with(records, note) or @ties(records, note.subject, note.object)
+}
+
+pub spec fn Ranking.ties(self, records: Records, a: Context, b: Context) -> Bool {
+  @of_context(records, a) == @of_context(records, b)
+}
+
 // Whether some order of the contexts agrees with every note.
 pub spec fn can_be_ranked(records: Records) -> Bool {
   any ranking: Ranking {

@@ -2,7 +2,7 @@
 import ./levels { Layout, lay_out, levels_follow }
 import ./merging { is_grouping, noted_as_same }
 import ./ranking { Ranking, can_be_ranked, can_be_ranked_without }
-import ./records { Records }
+import ./records { Note, Records }
 import ./selection { are_rising, leave_out }
 import ./statements { DraftLoop, clear_the_site, is_reported }
 
@@ -16,21 +16,33 @@ pub spec fn is_doubted(note: Int, loops: [DraftLoop]) -> Bool {
   }
 }
 
-// Whether some order of the contexts agrees with every note that isn't doubted.
-pub spec fn doubts_are_enough(loops: [DraftLoop], records: Records) -> Bool {
-  any ranking: Ranking {
-    every at, note in records.notes { is_doubted(at, loops) or ranking.agrees_with(records, note) }
+spec fn allows_the_rest(ranking: Ranking, loops: [DraftLoop], records: Records) -> Bool {
+  every at, note in records.notes { is_doubted(at, loops) or ranking.allows(records, note) }
+}
+
+// Whether both of a note's contexts are in one tangle of the notes that aren't doubted. That's when
+// those notes lead both ways between them and the ends of some order, which is therefore in a loop.
+pub spec fn is_in_a_tangle(note: Note, loops: [DraftLoop], records: Records) -> Bool {
+  any at, order in records.notes {
+    order.relation != :same_as and not is_doubted(at, loops) and every ranking: Ranking {
+      if allows_the_rest(ranking, loops, records) {
+        ranking.ties(records, order.subject, order.object)
+          and ranking.ties(records, order.subject, note.subject)
+          and ranking.ties(records, order.subject, note.object)
+      }
+    }
   }
 }
 
-// Whether these are the notes that are doubted, or all those of the loops if that isn't enough.
+// Whether these are the notes that are doubted, and the loops' other notes that are in a tangle.
 pub spec fn are_to_set_aside(notes: [Size], loops: [DraftLoop], records: Records) -> Bool {
-  are_rising(notes)
-    and if doubts_are_enough(loops, records) {
-      every note: Size { notes.has(note) == is_doubted(note, loops) }
-    } else {
-      every note: Size { notes.has(note) == is_reported(note, loops) }
-    }
+  are_rising(notes) and every at: Size {
+    notes.has(at)
+      == (is_doubted(at, loops)
+        or (is_reported(at, loops)
+          and records.notes.get(at) is some(note)
+          and is_in_a_tangle(note, loops, records)))
+  }
 }
 
 // Returns the notes in rising order. The others have no loop.

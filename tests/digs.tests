@@ -67,6 +67,34 @@ pub fn random_dig(seed: u64, count: Size, mistakes: Size, deposit_size: Size = 1
   dig
 }
 
+// Draws small trenches that each have their own mistakes, and adds `joins` notes between any
+// contexts.
+pub fn random_trenches(seed: u64, count: Size, joins: Size) -> Dig {
+  var rng = random.new(seed), dig = Dig { contexts: [] }
+  for _ in 0..count {
+    trench = random_dig(u64(rng.below(1 << 32)), 6 + rng.below(8), rng.below(30), 1 + rng.below(2))
+    var number_of = Map<Context, Context>()
+    for at, context in trench.contexts { number_of[context] = dig.contexts.size + at }
+    dig.contexts.extend(number_of.values())
+    for note in trench.notes {
+      dig.notes.push(Note {
+        ..note,
+        subject: number_of[note.subject],
+        object: number_of[note.object],
+      })
+    }
+  }
+
+  for _ in 0..joins {
+    (subject, object) = (pick(edit rng, dig.contexts), pick(edit rng, dig.contexts))
+    dig.notes.push(Note { subject, relation: pick(edit rng, Relation.all), object })
+  }
+
+  rng.shuffle(edit dig.notes)
+  dig.add_dates(edit rng)
+  dig
+}
+
 // The years are few, and take no account of depth, so ties and conflicts are common.
 fn Dig.add_dates(edit self, edit rng: Rng) {
   for _ in 0..rng.below(@contexts.size + 1) {

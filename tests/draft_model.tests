@@ -2,8 +2,8 @@
 import /harris { Draft, build_draft, build_sequence }
 import /src/records { Note, Records, Relation }
 import /src/statements { DraftLoop }
-import ./digs { Dig, random_dig }
-import ./model { bad_records, distance, expect_agreement, has_loop, steps }
+import ./digs { Dig, random_dig, random_trenches }
+import ./model { bad_records, distance, expect_agreement, has_loop, steps, tangles }
 
 fn positions(notes: [Note]) -> List<Size> { List<Size>.filled_by(notes.size, at => at) }
 
@@ -16,9 +16,12 @@ fn notes_in(loops: [DraftLoop]) -> List<Size> {
   loops.flat_map(found => found.statements.flat_map(statement => statement.notes))
 }
 
+fn notes_without(records: Records, dropped: [Size]) -> List<Note> {
+  positions(records.notes).filter(at => not dropped.has(at)).map(at => records.notes[at])
+}
+
 fn is_clear_without(records: Records, dropped: [Size]) -> Bool {
-  kept = positions(records.notes).filter(at => not dropped.has(at))
-  not has_loop(records.contexts, kept.map(at => records.notes[at]))
+  not has_loop(records.contexts, notes_without(records, dropped))
 }
 
 fn expect_loops(records: Records, loops: [DraftLoop]) {
@@ -58,10 +61,14 @@ fn expect_set_aside(records: Records, draft: Draft) -> Text {
     }
   }
 
-  is_enough = is_clear_without(records, doubted)
-  expect draft.set_aside
-    == if is_enough { doubted.sorted() } else { notes_in(draft.loops).sorted() }
-  if is_enough { rule } else { "every statement" }
+  left = tangles(records.contexts, notes_without(records, doubted))
+  tangled = notes_in(draft.loops).filter(at => {
+    note = records.notes[at]
+    not doubted.has(at) and left.any(tangle => tangle.has(note.subject) and tangle.has(note.object))
+  })
+
+  expect draft.set_aside == (doubted + tangled).sorted()
+  if left.is_empty() { rule } else { "tangle" }
 }
 
 // A note that says nothing takes the place of each that's set aside, so no position changes.
@@ -103,7 +110,7 @@ test "drafts of small sites agree with the model" {
     answers.increment(expect_draft(dig.records()))
   }
 
-  expect ["no loop", "suspects", "no suspect", "every statement"].all(kind => answers[kind] > 20)
+  expect ["no loop", "suspects", "no suspect", "tangle"].all(kind => answers[kind] > 20)
 }
 
 test "drafts of larger sites agree with the model" {
@@ -111,6 +118,16 @@ test "drafts of larger sites agree with the model" {
   for seed in 0..40 {
     expect_draft(dig_on_both_sheets(u64(seed), 30 + seed, 2 + seed % 19, 1 + seed % 3).records())
   }
+}
+
+test "drafts of several trenches agree with the model, whether or not they touch" {
+  set_time_limit(120s)
+  var answers = Map<Text, Int>()
+  for seed in 0..300 {
+    answers.increment(expect_draft(random_trenches(u64(seed), 2 + seed % 3, seed % 4).records()))
+  }
+
+  expect answers["tangle"] > 20
 }
 
 test "a draft names the same bad record as the model" {

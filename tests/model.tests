@@ -48,6 +48,13 @@ pub fn has_loop(contexts: [Context], notes: [Note]) -> Bool {
   Model.of(contexts, notes).is_circular(notes)
 }
 
+// For each order that's in a loop, the contexts that both lead to that loop and are led to from it.
+pub fn tangles(contexts: [Context], notes: [Note]) -> List<List<Context>> {
+  model = Model.of(contexts, notes)
+  looped = notes.filter(note => model.is_circular([note]))
+  looped.map(note => contexts.filter(context => model.is_same(context, note.subject)))
+}
+
 fn expect_order(records: Records, model: Model, sequence: Sequence) {
   listed = records.contexts.sorted()
   expect sequence.deposits.flat_map(deposit => deposit.contexts).sorted() == listed
