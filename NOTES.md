@@ -25,6 +25,8 @@
 11. Adding unstratified finds to a site changes nothing in its answer but the positions of the finds
     after them. A find is unstratified if its context is 0, and the site doesn't list 0.
 12. A find with any other unlisted number is refused, unless it's intrusive.
+13. Where a loop has a suspect, each of its other statements is kept, unless both its contexts are in
+    the same tangle, as README.md defines one.
 
 ## Other rules
 - Years are only compared, so the caller chooses the calendar. The demo writes 44 BC as -44.

@@ -105,8 +105,12 @@ if (harris_try_build_draft(&heap, &records, &draft) == harris_RETURNED
   and "2 below 1". Context numbers decide that, and not deposits. It's kept or set aside whole.
 - **A suspect** is a statement of a loop without which, and without all the statements of the other
   reported loops, the site would have no loop. A loop may have several, or none.
-- **What's set aside** is each loop's suspects, or all its statements if it has none. If that would
-  still leave a loop, it's every statement of every reported loop. A draft never chooses among suspects.
+- **What's set aside** is each loop's suspects, or all its statements if it has none. A draft never
+  chooses among suspects.
+- **A tangle** is a loop that the remaining notes still have, together with every context that, by those
+  notes, both leads to the loop and is led to from it. An order leads downward, and "same as" leads both
+  ways. Each statement of a reported loop that has both its contexts in the same tangle is set aside too,
+  and nothing else is. That's done once, for all tangles together, and leaves no loop.
 
 Say that the notes are 1 above 2, 2 above 5, 1 above 3, 3 above 4, 4 above 5, 5 cuts 1 and 1 below 5.
 The draft has one loop, through 1, 2 and 5. There's another way from 1 down to 5, so its only suspect is

@@ -140,8 +140,9 @@ pub data Draft {
   // No two have a statement in common, and any loop in the notes shares one with one of these.
   loops: List<DraftLoop>,
   // The notes that the sequence doesn't use, in rising order. They're those of each loop's
-  // suspects, or of the whole loop if it has none. If that would leave a loop, they're those of
-  // every loop.
+  // suspects, or of the whole loop if it has none. If that would leave a loop, then it and all the
+  // contexts that both lead to it and are led to from it are a tangle, and each statement of
+  // `loops` that has both its contexts in one tangle is set aside too.
   set_aside: List<Size>,
 }
 

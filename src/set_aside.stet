@@ -1,8 +1,11 @@
 // Decides which notes a draft does without.
-import ./levels { Layout, lay_out, levels_follow }
-import ./merging { is_grouping, noted_as_same }
-import ./ranking { Ranking, can_be_ranked, can_be_ranked_without }
-import ./records { Note, Records }
+part lemmas/set_aside
+
+import ./areas {
+  are_connected, are_in_order, areas_outrank, find_areas, is_within_an_area, rank_by_area,
+}
+import ./ranking { Ranking, can_be_ranked_without }
+import ./records { Context, Note, Records }
 import ./selection { are_rising, leave_out }
 import ./statements { DraftLoop, clear_the_site, is_reported }
 
@@ -48,14 +51,46 @@ pub spec fn are_to_set_aside(notes: [Size], loops: [DraftLoop], records: Records
 // Returns the notes in rising order. The others have no loop.
 pub fn notes_to_set_aside(records: Records, loops: [DraftLoop]) -> List<Size> {
   proved require records.are_usable() and records.are_few_enough()
+  proved require every found in loops { found.is_in(records.notes) }
   proved require clear_the_site(loops, records)
   claim never panics
   claim terminates
   claim are_to_set_aside(result, loops, records) and can_be_ranked_without(result, records)
 
-  // Each suspect was judged without the other loops, so what they keep can still make a new one.
   doubted = notes_of(loops, only_doubted: true)
-  if has_loop_without(doubted, records) { notes_of(loops, only_doubted: false) } else { doubted }
+
+  // Each suspect was judged without the other loops, so what they keep can still make a new one.
+  rest = leave_out(records, doubted).notes
+  area_of = find_areas(records.with_notes(rest))
+  tangles = find_tangles(rest, area_of)
+  proof tangles_are_exact(tangles, area_of, rest, loops, records)
+
+  var notes = Set.of(doubted)
+  reported = notes_of(loops, only_doubted: false)
+  notes.extend(reported.filter(at => is_within(tangles, records.notes[at], area_of)))
+  set_aside = notes.keys().sorted()
+  proof no_tangle_is_left(set_aside, tangles, area_of, rest, loops, records)
+  set_aside
+}
+
+// Returns the areas that have a loop. In any other, the contexts are merely the same deposit.
+fn find_tangles(notes: [Note], area_of: Map<Context, Int>) -> Set<Int> {
+  proved require every note in notes { area_of.has(note.subject) }
+  claim never panics
+  claim are_tangles(result, notes, area_of)
+
+  var tangles = Set<Int>()
+  for note in notes {
+    if note.relation != :same_as and is_within_an_area(note, area_of) {
+      tangles.add(area_of[note.subject])
+    }
+  }
+
+  tangles
+}
+
+fn is_within(areas: Set<Int>, note: Note, area_of: Map<Context, Int>) -> Bool {
+  is_within_an_area(note, area_of) and area_of.get(note.subject) is some(area) and areas.has(area)
 }
 
 fn notes_of(loops: [DraftLoop], only_doubted: Bool) -> List<Size> {
@@ -87,32 +122,4 @@ fn notes_of(loops: [DraftLoop], only_doubted: Bool) -> List<Size> {
   }
 
   notes.keys().sorted()
-}
-
-fn has_loop_without(left_out: [Size], records: Records) -> Bool {
-  proved require records.are_usable() and records.are_few_enough()
-  claim never panics
-  claim terminates
-  claim result == not can_be_ranked_without(left_out, records)
-
-  kept = leave_out(records, left_out).notes
-  layout = lay_out(records.with_notes(kept)) else return true
-  proof levels_are_a_ranking(layout, records.with_notes(kept))
-  false
-}
-
-proof fn levels_are_a_ranking(layout: Layout, records: Records) {
-  require records.are_usable() and is_grouping(layout.deposit_of, records.contexts, records.notes)
-  require levels_follow(records.notes, layout.deposit_of, layout.levels)
-  claim can_be_ranked(records)
-
-  ranking = Ranking {
-    ranks: records.contexts.map(
-      context => layout.levels.get(layout.deposit_of.get(context) else 0) else 0
-    ),
-  }
-
-  prove every at, note in records.notes { ranking.agrees_with(records, note) } by {
-    if note.relation == :same_as { noted_as_same(records.notes, at) }
-  }
 }

@@ -123,7 +123,7 @@ test "drafts of larger sites agree with the model" {
 test "drafts of several trenches agree with the model, whether or not they touch" {
   set_time_limit(120s)
   var answers = Map<Text, Int>()
-  for seed in 0..300 {
+  for seed in 0..1000 {
     answers.increment(expect_draft(random_trenches(u64(seed), 2 + seed % 3, seed % 4).records()))
   }
 
