@@ -162,9 +162,12 @@ In a draft:
   Drafts says above. So only notes of a reported loop are set aside.
 - If dropping one statement from each reported loop would clear the site, those are all suspects and
   are set aside.
+- Where a loop has a suspect, each of its other statements is kept, unless both its contexts are in the
+  same tangle.
 
-In those last two rules, a site counts as clear of loops if its contexts can be put on levels that
-agree with every remaining note.
+In those last three rules, a site counts as clear of loops if its contexts can be put on levels that
+agree with every remaining note. Contexts count as leading to each other if they can't be put on
+different levels without some remaining note leading upward.
 
 **Where the proofs stop.** They're about the library's own code, and take the claims of Stet's
 standard and graph libraries as given. A call still stops, with no answer, if it runs out of memory.

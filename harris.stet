@@ -12,7 +12,7 @@ import ./src/merging { is_grouping, noted_as_same }
 import ./src/ranking { Ranking, can_be_ranked }
 import ./src/records { BadRecord, Context, Records, are_distinct }
 import ./src/selection { Selection, leave_out }
-import ./src/set_aside { are_to_set_aside, is_in_a_tangle, notes_to_set_aside }
+import ./src/set_aside { are_to_set_aside, is_doubted, is_in_a_tangle, notes_to_set_aside }
 import ./src/statements {
   DraftLoop, clear_the_site, find_draft_loops, is_reported, name_their_suspects, share_no_statement,
 }
@@ -200,6 +200,7 @@ export fn build_draft(records: Records) -> Draft fails BadRecord {
   proof kept_notes_carry_over(draft, sequence, kept, records)
   proof no_loop_is_missed(draft, records)
   proof cures_are_named(draft, records)
+  proof others_are_spared(draft, records)
   draft
 }
 

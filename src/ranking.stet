@@ -7,6 +7,15 @@ pub spec data Ranking { ranks: List<Int> }
 
 pub spec fn Ranking.at(self, position: Int) -> Int { @ranks.get(position) else 0 }
 
+// Whether things that have the same number have the same rank.
+pub spec fn Ranking.ties_alike(self, numbers: [Int]) -> Bool {
+  every a in 0..numbers.size {
+    every b in 0..numbers.size {
+      if numbers[a] == numbers[b] { @at(a) == @at(b) }
+    }
+  }
+}
+
 pub spec fn Ranking.of_context(self, records: Records, context: Context) -> Int {
   @at(records.contexts.find_where(other => other == context) else 0)
 }

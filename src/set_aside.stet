@@ -65,10 +65,18 @@ pub fn notes_to_set_aside(records: Records, loops: [DraftLoop]) -> List<Size> {
   tangles = find_tangles(rest, area_of)
   proof tangles_are_exact(tangles, area_of, rest, loops, records)
 
-  var notes = Set.of(doubted)
   reported = notes_of(loops, only_doubted: false)
-  notes.extend(reported.filter(at => is_within(tangles, records.notes[at], area_of)))
-  set_aside = notes.keys().sorted()
+  doubts = Set.of(doubted)
+  set_aside =
+    reported.filter(at => doubts.has(at) or is_within(tangles, records.notes[at], area_of))
+  prove every at, note in records.notes {
+    set_aside.has(at)
+      == (is_doubted(at, loops) or (is_reported(at, loops) and is_within(tangles, note, area_of)))
+  } by {
+    prove if is_doubted(at, loops) { is_reported(at, loops) }
+    prove doubts.has(at) == is_doubted(at, loops) and reported.has(at) == is_reported(at, loops)
+  }
+
   proof no_tangle_is_left(set_aside, tangles, area_of, rest, loops, records)
   set_aside
 }

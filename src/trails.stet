@@ -1,6 +1,7 @@
 // Follows the notes from context to context, to find those behind a contradiction. It works on the
 // notes as they were written, so a trail includes the "same as" notes that it depends on.
 import graph
+import ./ranking { Ranking }
 import ./records { Context, Note, Records, max_count }
 import ./walk { Edge, number_components }
 
@@ -178,11 +179,25 @@ pub fn Trails.tangles(self, is_left_out: [Bool]) -> List<Int> {
     is_left_out[step.note] or result[step.from] <= result[step.to]
   }
 
+  claim every ranking: Ranking {
+    if every step in @steps {
+      is_left_out[step.note] or ranking.at(step.from) <= ranking.at(step.to)
+    } {
+      ranking.ties_alike(result)
+    }
+  }
+
   var edges = List<Edge>()
   edges.reserve(@steps.size)
   for at, step in @steps {
     invariant every other in @steps[..at] {
       is_left_out[other.note] or edges.has((other.from, other.to))
+    }
+
+    invariant every edge in edges {
+      any other in @steps {
+        not is_left_out[other.note] and edge.0 == other.from and edge.1 == other.to
+      }
     }
 
     if not is_left_out[step.note] { edges.push((step.from, step.to)) }

@@ -1,5 +1,7 @@
 // Walks a graph depth first. The graph library's own walks aren't proved never to panic, and its
 // claims say nothing of a graph that has a cycle, which is when the answer matters most here.
+part lemmas/walk
+
 import graph { Graph }
 import ./ranking { Ranking }
 import ./records { max_count }
@@ -57,9 +59,14 @@ pub fn postorder(graph: Graph) -> List<Size> {
     if falls_along(ranking, graph) { follow_their_successors(result, graph) }
   }
 
+  claim result.all_distinct(node => node)
+  claim every ranking: Ranking {
+    if never_falls_along(ranking, graph, []) { are_nested(result, ranking, graph) }
+  }
+
   var walk = Walk.new(graph)
   for root in 0..graph.node_count {
-    invariant walk.is_sound(graph) and walk.path.is_empty()
+    invariant walk.is_sound(graph) and walk.path.is_empty() and walk.is_nested(graph)
 
     walk.visit(graph, root)
   }
@@ -72,10 +79,16 @@ pub fn number_components(edges: [Edge], node_count: Size) -> List<Int> {
   proved require fit_a_graph(edges, node_count)
   claim never panics
   claim result.size == node_count and every edge in edges { result[edge.0] <= result[edge.1] }
+  claim every ranking: Ranking {
+    if never_falls(ranking, edges) { ranking.ties_alike(result) }
+  }
 
-  roots = postorder(graph_of(edges, node_count)).reversed()
+  forward = graph_of(edges, node_count)
+  order = postorder(forward)
+  roots = order.reversed()
   reversed_edges = edges.map(edge => (edge.1, edge.0))
   backward = graph_of(reversed_edges, node_count)
+  prove are_opposite(forward, backward)
   var walk = Walk.new(backward), numbers = List.filled(node_count, 0)
   for number, root in roots {
     invariant walk.is_sound(backward) and walk.path.is_empty()
@@ -83,6 +96,14 @@ pub fn number_components(edges: [Edge], node_count: Size) -> List<Int> {
     invariant every node in walk.finished {
       numbers[node] < number
         and every next in backward.successors(node) { numbers[next] <= numbers[node] }
+    }
+
+    invariant every ranking: Ranking {
+      if never_falls(ranking, edges) {
+        every node in walk.finished {
+          roots.get(numbers[node]) is some(own) and ranking.at(node) == ranking.at(own)
+        }
+      }
     }
 
     spec before = numbers
@@ -94,6 +115,14 @@ pub fn number_components(edges: [Edge], node_count: Size) -> List<Int> {
     first = walk.finished.size
     walk.visit(backward, root)
     members = walk.finished[first..]
+    prove every ranking: Ranking {
+      if never_falls(ranking, edges) {
+        every node in members { ranking.at(node) == ranking.at(root) }
+      }
+    } by {
+      members_are_tied(ranking, members, earlier, order, order.size - 1 - number, forward, backward)
+    }
+
     for at, member in members {
       invariant every node in 0..node_count {
         numbers[node] == if members[..at].has(node) { number } else { before[node] }
@@ -164,10 +193,16 @@ fn Walk.visit(edit self, graph: Graph, root: Size) {
   claim terminates
   claim @is_sound(graph) and @path.is_empty() and @is_entered[root] and @follows_on(old self)
   claim if (old self).is_in_order(graph) { @is_in_order(graph) }
+  claim if (old self).is_nested(graph) { @is_nested(graph) }
+  spec earlier = old @finished
+  claim are_reached(@finished[earlier.size..], root, graph, earlier)
 
   @enter(root)
   while @path.last() is some(node) {
     invariant @is_sound(graph) and @is_entered[root] and @follows_on(old self)
+    invariant if (old self).is_nested(graph) { @is_nested(graph) }
+    invariant are_reached(@path, root, graph, earlier)
+    invariant are_reached(@finished[earlier.size..], root, graph, earlier)
     decreases (@edges_left.sum(), @path.size)
 
     if @edges_left[node] > 0 {

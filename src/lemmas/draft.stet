@@ -57,6 +57,33 @@ proof fn cures_are_named(draft: Draft, records: Records) {
   }
 }
 
+// A note is in only one statement of one loop, so nothing else can put it in doubt.
+proof fn others_are_spared(draft: Draft, records: Records) {
+  require every found in draft.loops { found.is_in(records.notes) }
+  require share_no_statement(draft.loops) and name_their_suspects(draft.loops, records)
+  require are_to_set_aside(draft.set_aside, draft.loops, records)
+  claim draft.spares_other_statements(records)
+
+  loops = draft.loops
+  prove every i, found in loops {
+    every statement in found.statements {
+      every at in statement.notes {
+        if not statement.is_suspect and any other in found.statements { other.is_suspect } {
+          not is_doubted(at, loops)
+        }
+      }
+    }
+  } by {
+    prove every j, other in loops { j == i or not other.has_note(at) }
+    prove every other in found.statements {
+      if other.notes.has(at) { not other.is_suspect }
+    } by {
+      prove statement.is_whole(records.notes) and other.is_whole(records.notes)
+      prove every note in other.notes { statement.notes.has(note) }
+    }
+  }
+}
+
 proof fn kept_notes_carry_over(draft: Draft, plain: Sequence, kept: Selection, records: Records) {
   require records.are_usable() and kept.is_from(records.notes, draft.set_aside)
   require draft.sequence.renumbers(plain, kept.positions)
