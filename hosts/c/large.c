@@ -1,5 +1,5 @@
 // Times the library on large sites of awkward shapes, and checks the size of each answer.
-// Its argument is the number of contexts.
+// Its argument is the number of contexts, for all but the last two sites.
 #undef NDEBUG
 #include <assert.h>
 #include <stdio.h>
@@ -219,13 +219,43 @@ static void random_phases(size_t top, size_t base) {
   }
 }
 
+static void swap_notes(size_t i, size_t j) {
+  harris_Note moved = notes[i];
+  notes[i] = notes[j];
+  notes[j] = moved;
+}
+
+static void swap_contexts(size_t i, size_t j) {
+  int64_t moved = contexts[i];
+  contexts[i] = contexts[j];
+  contexts[j] = moved;
+}
+
 static void shuffle_notes(void) {
-  for (size_t i = 1; i < note_count; i++) {
-    size_t j = random_below(i + 1);
-    harris_Note moved = notes[i];
-    notes[i] = notes[j];
-    notes[j] = moved;
+  for (size_t i = 1; i < note_count; i++) swap_notes(i, random_below(i + 1));
+}
+
+// Times a draft with the records as they were listed, then backward, and then shuffled.
+static void expect_quick_in_any_order(const char *name, size_t loop_count, double sound_ms) {
+  expect_quick_draft(loop_count, sound_ms);
+
+  for (size_t i = 0; i < count / 2; i++) swap_contexts(i, count - 1 - i);
+  for (size_t i = 0; i < note_count / 2; i++) swap_notes(i, note_count - 1 - i);
+  expect_quick_draft(loop_count, sound_ms);
+
+  for (size_t i = 1; i < count; i++) swap_contexts(i, random_below(i + 1));
+  shuffle_notes();
+  expect_quick_draft(loop_count, sound_ms);
+  finish(name, sound_ms);
+}
+
+static size_t count_suspects(void) {
+  size_t suspects = 0;
+  for (size_t i = 0; i < draft.ok.loops.size; i++) {
+    const harris_DraftLoop *loop = &draft.ok.loops.data[i];
+    for (size_t j = 0; j < loop->statements.size; j++) suspects += loop->statements.data[j].is_suspect;
   }
+  return suspects;
 }
 
 // Each site has its base noted over its top. Every other one also has notes repeated upside down.
@@ -347,15 +377,58 @@ static void many_unstratified_finds(void) {
   contexts[0] = 0;
 }
 
-int main(int argc, char **argv) {
-  count = argc > 1 ? strtoul(argv[1], NULL, 10) : 10000;
-  assert(count >= 1000 && count % WIDTH == 0);
-  contexts = calloc(count, sizeof *contexts);
-  notes = calloc(count * NOTES_PER_CONTEXT, sizeof *notes);
-  finds = calloc(count, sizeof *finds);
-  structures = calloc(count, sizeof *structures);
+// Makes room for sites of this many contexts, and numbers those from `first`.
+static void set_size(size_t size, size_t first) {
+  count = size;
+  contexts = realloc(contexts, count * sizeof *contexts);
+  notes = realloc(notes, count * NOTES_PER_CONTEXT * sizeof *notes);
+  finds = realloc(finds, count * sizeof *finds);
+  structures = realloc(structures, count * sizeof *structures);
   assert(contexts && notes && finds && structures);
-  for (size_t i = 0; i < count; i++) contexts[i] = i;
+  for (size_t i = 0; i < count; i++) contexts[i] = first + i;
+}
+
+static void pits_over_one_floor(size_t size) {
+  set_size(size, 1);
+  for (size_t i = 1; i < 5; i++) above(i, i + 1);
+  for (size_t i = 7; i <= count / 2; i++) above(6, i);
+  for (size_t fill = count / 2 + 1; fill < count; fill += 2) {
+    above(5, fill);
+    above(fill, fill + 1);
+    note(fill + 1, harris_Relation_cuts, 6);
+  }
+
+  double sound_ms = best_time(harris_SequenceOrProblem_ok);
+  for (size_t fill = count / 2 + 1; fill < count; fill += 2) above(fill + 1, fill);
+  expect_quick_in_any_order("pits over one floor", count / 4, sound_ms);
+  assert(count_suspects() == count / 2 && draft.ok.set_aside.size == count / 2);
+  assert(draft.ok.sequence.links.size == count - 2);
+}
+
+static void pits_between_two_wide_spreads(void) {
+  set_size(40000, 1);
+  for (size_t i = 4; i <= 8000; i++) {
+    note(i, harris_Relation_below, 1);
+    above(i, 2);
+  }
+  for (size_t i = 8001; i <= 16000; i++) above(3, i);
+  for (size_t fill = 16001; fill < count; fill += 3) {
+    above(2, fill);
+    above(fill, fill + 1);
+    above(fill + 1, fill + 2);
+    note(fill + 2, harris_Relation_cuts, 3);
+  }
+
+  double sound_ms = best_time(harris_SequenceOrProblem_ok);
+  for (size_t fill = 16001; fill < count; fill += 3) above(fill + 2, fill);
+  expect_quick_in_any_order("pits between two wide spreads", 8000, sound_ms);
+  assert(count_suspects() == 24000 && draft.ok.set_aside.size == 24000);
+}
+
+int main(int argc, char **argv) {
+  size_t size = argc > 1 ? strtoul(argv[1], NULL, 10) : 10000;
+  assert(size >= 1000 && size % WIDTH == 0);
+  set_size(size, 0);
 
   sites_with_a_sequence();
   circular_sites();
@@ -365,4 +438,8 @@ int main(int argc, char **argv) {
   many_separate_mistakes();
   drafts_with_twenty_slips();
   many_unstratified_finds();
+
+  pits_over_one_floor(size);
+  pits_over_one_floor(100000);
+  pits_between_two_wide_spreads();
 }
