@@ -235,7 +235,8 @@ static void shuffle_notes(void) {
   for (size_t i = 1; i < note_count; i++) swap_notes(i, random_below(i + 1));
 }
 
-// Times a draft with the records as they were listed, then backward, and then shuffled.
+// Times a draft with the records as they were listed, then backward, and then shuffled. Each loop is
+// from one slip, and the last line that's printed is for the site without those.
 static void expect_quick_in_any_order(const char *name, size_t loop_count, double sound_ms) {
   expect_quick_draft(loop_count, sound_ms);
 
@@ -246,6 +247,7 @@ static void expect_quick_in_any_order(const char *name, size_t loop_count, doubl
   for (size_t i = 1; i < count; i++) swap_contexts(i, random_below(i + 1));
   shuffle_notes();
   expect_quick_draft(loop_count, sound_ms);
+  note_count -= loop_count;
   finish(name, sound_ms);
 }
 
@@ -425,6 +427,51 @@ static void pits_between_two_wide_spreads(void) {
   assert(count_suspects() == 24000 && draft.ok.set_aside.size == 24000);
 }
 
+// Each site has pits of random shapes, with each base noted over its top. They hang from phases of any
+// size and shape, and cut into others, either all at one floor or anywhere.
+static void separate_mistakes_among_phases(size_t size) {
+  for (size_t site = 0; site < 12; site++) {
+    set_size(size, 0);
+    size_t first = 2 + random_below(count / 3), floor = count - 2 - random_below(count / 3);
+    size_t pit = 2 + site * site / 4, scatter = site % 3 == 2, cut = site % 2 ? pit - 1 : random_below(pit);
+    random_phases(0, first - 1);
+    random_phases(floor, count - 1);
+    for (size_t top = first; top + pit <= floor; top += pit) {
+      above(first - 1 - scatter * random_below(first), top);
+      if (site % 2) {
+        for (size_t i = top + 1; i < top + pit; i++) above(i - 1, i);
+      } else {
+        random_phases(top, top + pit - 1);
+      }
+      above(top + cut, floor + scatter * random_below(count - floor));
+    }
+
+    double sound_ms = best_time(harris_SequenceOrProblem_ok);
+    for (size_t top = first; top + pit <= floor; top += pit) above(top + pit - 1, top);
+    expect_quick_in_any_order("pits among phases", (floor - first) / pit, sound_ms);
+  }
+}
+
+// Some or all of the notes are repeated upside down. Each is a mistake of its own, though their loops
+// lead to each other, and many meet at the topsoil, a floor or the base.
+static void notes_that_were_read_backward(size_t size) {
+  for (size_t one_in = 1; one_in <= 32; one_in *= 2) {
+    set_size(size, 0);
+    random_phases(1, count - 2);
+    for (size_t i = 1; i < count - 1; i++) {
+      if (random_below(2)) above(0, i);
+      if (random_below(2)) above(i, count - 1);
+    }
+
+    double sound_ms = best_time(harris_SequenceOrProblem_ok);
+    size_t written = note_count;
+    for (size_t i = 0; i < written; i++) {
+      if (random_below(one_in) == 0) above(notes[i].object, notes[i].subject);
+    }
+    expect_quick_in_any_order("phases, to be read backward", note_count - written, sound_ms);
+  }
+}
+
 int main(int argc, char **argv) {
   size_t size = argc > 1 ? strtoul(argv[1], NULL, 10) : 10000;
   assert(size >= 1000 && size % WIDTH == 0);
@@ -439,6 +486,8 @@ int main(int argc, char **argv) {
   drafts_with_twenty_slips();
   many_unstratified_finds();
 
+  separate_mistakes_among_phases(size);
+  notes_that_were_read_backward(size);
   pits_over_one_floor(size);
   pits_over_one_floor(100000);
   pits_between_two_wide_spreads();
