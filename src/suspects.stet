@@ -5,6 +5,7 @@
 // a search for each, and a loop can be thousands deep, so they're all judged together.
 part lemmas/suspects
 
+import ./areas { are_in_order, areas_outrank, find_areas, is_within_an_area, rank_by_area }
 import ./chains { Chains, Key }
 import ./levels { lay_out }
 import ./links { Link, reaches, reaches_on, simplified_links }
@@ -44,11 +45,9 @@ pub fn find_suspects(records: Records, loops: [Loop]) -> Set<Size> {
   var suspects = Set<Size>()
   if loops.is_empty() { return suspects }
 
-  looped = loops.flat_map(found => found.notes)
-  prove every at: Size { looped.has(at) == have_note(loops, at) }
-  rest = leave_out(records, looped).notes
-  prove are_outside(rest, loops, records)
-  proof rest_can_be_ranked(rest, loops, records)
+  area_of = find_areas(records)
+  rest = notes_among_loops(records, loops, area_of)
+  proof rest_can_be_ranked(rest, loops, area_of, records)
   layout = lay_out(records.with_notes(rest)) else panic("no loop was left")
   chains = Chains.of(simplified_links(rest, layout), layout.members.size)
   prove is_sequence(layout.deposit_of, chains.links, rest, records)
@@ -69,7 +68,7 @@ pub fn find_suspects(records: Records, loops: [Loop]) -> Set<Size> {
       steps.has(at) == is_suspect(note, found, loops, records)
     } by {
       cut_is_exact(at, turned, deposits, depths, layout.deposit_of, chains.links, rest, records)
-      cut_names_suspect(at, turned, found, loops, rest, records)
+      cut_names_suspect(at, turned, found, loops, rest, area_of, records)
     }
 
     named = steps.map(at => turned.notes[at])
@@ -79,6 +78,30 @@ pub fn find_suspects(records: Records, loops: [Loop]) -> Set<Size> {
   }
 
   suspects
+}
+
+// Returns the notes that are in no loop, apart from those that lead out of an area. No chain that
+// takes one of those comes back, and to follow it would cost each loop all that's above or beneath
+// it.
+fn notes_among_loops(records: Records, loops: [Loop], area_of: Map<Context, Int>) -> List<Note> {
+  proved require records.are_usable() and records.are_few_enough()
+  claim never panics
+  claim are_outside(result, loops, area_of, records)
+  claim records.with_notes(result).are_usable() and records.with_notes(result).are_few_enough()
+
+  looped = loops.flat_map(found => found.notes)
+  prove every at: Size { looped.has(at) == have_note(loops, at) }
+  var left_out = Set.of(looped)
+  for at, note in records.notes {
+    invariant every other, written in records.notes {
+      left_out.has(other)
+        == (looped.has(other) or (other < at and not is_within_an_area(written, area_of)))
+    }
+
+    if not is_within_an_area(note, area_of) { left_out.add(at) }
+  }
+
+  leave_out(records, left_out.keys()).notes
 }
 
 // Returns the same loop, begun at a step that leaves its last context strictly over its first.

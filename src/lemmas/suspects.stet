@@ -1,16 +1,28 @@
 // Why the chains between a loop's contexts decide which of its notes are suspects.
 part of suspects
 
-// Whether these are the notes that are in no loop.
-spec fn are_outside(rest: [Note], loops: [Loop], records: Records) -> Bool {
-  (every at, note in records.notes { have_note(loops, at) or rest.has(note) })
+// Whether these notes are in no loop, and include all such notes that stay in one area.
+spec fn are_outside(
+  rest: [Note],
+  loops: [Loop],
+  area_of: Map<Context, Int>,
+  records: Records,
+) -> Bool {
+  (every at, note in records.notes {
+    have_note(loops, at) or not is_within_an_area(note, area_of) or rest.has(note)
+  })
     and every note in rest {
       any at, other in records.notes { other == note and not have_note(loops, at) }
     }
 }
 
-proof fn rest_can_be_ranked(rest: [Note], loops: [Loop], records: Records) {
-  require are_outside(rest, loops, records) and leave_a_ranking(loops, records)
+proof fn rest_can_be_ranked(
+  rest: [Note],
+  loops: [Loop],
+  area_of: Map<Context, Int>,
+  records: Records,
+) {
+  require are_outside(rest, loops, area_of, records) and leave_a_ranking(loops, records)
   claim can_be_ranked(records.with_notes(rest))
 }
 
@@ -334,11 +346,27 @@ proof fn cut_names_suspect(
   found: Loop,
   loops: [Loop],
   rest: [Note],
+  area_of: Map<Context, Int>,
   records: Records,
 ) {
   require turned.is_in(records.notes) and are_distinct(turned.contexts) and cut < turned.notes.size
   require every note: Size { turned.notes.has(note) == found.notes.has(note) }
-  require loops.has(found) and are_outside(rest, loops, records)
+  require loops.has(found) and are_outside(rest, loops, area_of, records)
+  require records.are_usable() and are_in_order(area_of, records)
   claim is_suspect(turned.notes[cut], found, loops, records)
     == any ranking: Ranking { fits_cut(ranking, cut, turned, rest, records) }
+
+  // The notes that lead from one area to another agree with the order of the areas.
+  prove every inner: Ranking {
+    if fits_cut(inner, cut, turned, rest, records) {
+      is_suspect(turned.notes[cut], found, loops, records)
+    }
+  } by {
+    areas_outrank(inner, area_of, records)
+    prove every at, other in records.notes {
+      at == turned.notes[cut]
+        or (have_note(loops, at) and not found.notes.has(at))
+        or rank_by_area(inner, area_of, records).agrees_with(records, other)
+    }
+  }
 }
