@@ -20,6 +20,10 @@ pub spec fn reaches(links: [Link], upper: Int, lower: Int) -> Bool {
   upper == lower or any link in links { link.lower == lower and reaches(links, upper, link.upper) }
 }
 
+pub spec fn is_over(links: [Link], upper: Int, lower: Int) -> Bool {
+  upper != lower and reaches(links, upper, lower)
+}
+
 // Whether a chain of two or more links already leads from `upper` to `lower`.
 pub spec fn is_implied(links: [Link], upper: Int, lower: Int) -> Bool {
   any link in links {
@@ -188,6 +192,73 @@ fn without_implied(links: [Link], deposit_count: Size) -> List<Link> {
   }
 
   kept
+}
+
+// An upper deposit and a lower one, which no link need join.
+pub type Pair = (Size, Size)
+
+// Finds whether each deposit is over each of those that are `asked_of` it. However many there are,
+// that takes about as long as it did to drop the implied links. The set may have other pairs too.
+pub fn joined_pairs(links: [Link], asked_of: [List<Size>]) -> Set<Pair> {
+  proved require are_top_down(links) and every link in links { link.lower < asked_of.size }
+  proved require every asked in asked_of {
+    every lower in asked { lower < asked_of.size }
+  }
+
+  claim never panics
+  claim every upper, asked in asked_of {
+    every lower in asked { result.has((upper, lower)) == is_over(links, upper, lower) }
+  }
+
+  var joined = Set<Pair>(), first = -batch_size, far_above = List<Batch>()
+  for at, link in links {
+    invariant first == -batch_size or is_traced(far_above, first, links, asked_of.size)
+    invariant first == -batch_size or (at > 0 and first <= links[at - 1].upper)
+    invariant every pair in joined { is_over(links, pair.0, pair.1) }
+    invariant every other in links[..at] {
+      every lower in asked_of[other.upper] {
+        if lower == other.lower or is_implied(links, other.upper, lower) {
+          joined.has((other.upper, lower))
+        }
+      }
+    }
+
+    if asked_of[link.upper].is_empty() { continue }
+    joined.add((link.upper, link.lower))
+
+    // The longer chains from a deposit are all found at its first link.
+    if at > 0 and links[at - 1].upper == link.upper { continue }
+    if link.upper >= first + batch_size {
+      first = link.upper
+      far_above = trace_batch(links, at, asked_of.size)
+    }
+
+    asked = asked_of[link.upper]
+    prove every lower in asked {
+      has_bit(far_above[lower], link.upper - first) == is_implied(links, link.upper, lower)
+    }
+
+    spec before = joined
+    for done, lower in asked {
+      invariant every pair in before { joined.has(pair) }
+      invariant every pair in joined { is_over(links, pair.0, pair.1) }
+      invariant every other in asked[..done] {
+        if is_implied(links, link.upper, other) { joined.has((link.upper, other)) }
+      }
+
+      if has_bit(far_above[lower], link.upper - first) { joined.add((link.upper, lower)) }
+    }
+  }
+
+  prove every upper, asked in asked_of {
+    every lower in asked {
+      if is_over(links, upper, lower) { joined.has((upper, lower)) }
+    }
+  } by {
+    chain_begins_with_a_link(links, upper, lower)
+  }
+
+  joined
 }
 
 // Says, for each deposit, which of a batch lie two or more links above it. The batch begins with

@@ -30,3 +30,14 @@ test "chains are followed from one batch into the next" {
   for at in 0..count - 2 { notes.extend([above(at, at + 2), above(at, count - 1)]) }
   expect kept_notes(List.filled_by(count, at => at), notes) == List.filled_by(count - 1, at => at)
 }
+
+test "pairs are joined by a link or by a chain, however many batches it crosses" {
+  // The even deposits are one stack, and the odd ones another.
+  links = List<Link>.filled_by(198, upper => Link { upper, lower: upper + 2, note: 0 })
+  stride = each(1, 7, 67)
+  asked = List<Size>.filled_by(199 / stride + 1, at => at * stride)
+  joined = joined_pairs(links, List.filled_by(200, upper => asked.filter(_ => asked.has(upper))))
+  for (upper, lower) in asked.flat_map(upper => asked.map(lower => (upper, lower))) {
+    expect joined.has((upper, lower)) == (upper < lower and upper % 2 == lower % 2)
+  }
+}

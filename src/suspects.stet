@@ -7,8 +7,8 @@ part lemmas/suspects
 
 import ./areas { are_in_order, areas_outrank, find_areas, is_within_an_area, rank_by_area }
 import ./chains { Chains, Key }
-import ./levels { lay_out }
-import ./links { Link, reaches, reaches_on, simplified_links }
+import ./levels { Layout, lay_out }
+import ./links { Link, Pair, is_over, joined_pairs, reaches, reaches_on, simplified_links }
 import ./loops { Loop, have_note, leave_a_ranking, share_no_note }
 import ./merging { is_grouping, noted_as_same, same_contexts_agree }
 import ./ranking { Ranking, can_be_ranked }
@@ -51,6 +51,16 @@ pub fn find_suspects(records: Records, loops: [Loop]) -> Set<Size> {
   layout = lay_out(records.with_notes(rest)) else panic("no loop was left")
   chains = Chains.of(simplified_links(rest, layout), layout.members.size)
   prove is_sequence(layout.deposit_of, chains.links, rest, records)
+  prove every found in loops {
+    every context in found.contexts { layout.deposit_of.has(context) }
+  } by {
+    contexts_are_listed(found, records)
+  }
+
+  // A column that's read backward makes thousands of loops of two notes, which may all be in one
+  // area. A search for each would be slow, so the chains for those are traced together.
+  partners_of = flat_partners(loops, layout)
+  joined = joined_pairs(chains.links, partners_of)
   for done, found in loops {
     invariant every note in suspects { have_note(loops[..done], note) }
     invariant every other in loops[..done] {
@@ -63,7 +73,22 @@ pub fn find_suspects(records: Records, loops: [Loop]) -> Set<Size> {
     proof contexts_are_listed(turned, records)
     deposits = turned.contexts.map(context => layout.deposit_of[context])
     depths = count_orders(turned, records.notes)
-    steps = clearing_steps(deposits, depths, chains)
+    steps = if deposits.size == 2 {
+      flat_clearing_steps(deposits, depths, joined)
+    } else {
+      clearing_steps(deposits, depths, chains)
+    }
+
+    prove every at: Size {
+      steps.has(at) == (at < deposits.size and can_cut(at, deposits, depths, chains.links))
+    } by {
+      if deposits.size == 2 {
+        prove partners_of[deposits[0]].has(deposits[1])
+          and partners_of[deposits[1]].has(deposits[0])
+        flat_steps_are_exact(deposits, depths, joined, chains.links)
+      }
+    }
+
     prove every at, note in turned.notes {
       steps.has(at) == is_suspect(note, found, loops, records)
     } by {
@@ -111,6 +136,8 @@ fn ending_with_an_order(found: Loop, notes: [Note]) -> Loop {
   claim result.is_in(notes) and are_distinct(result.contexts)
   claim notes[result.notes[result.notes.size - 1]].relation != :same_as
   claim every note: Size { result.notes.has(note) == found.notes.has(note) }
+  claim result.contexts.size == found.contexts.size
+  claim every context in result.contexts { found.contexts.has(context) }
 
   last = found.notes.find_where(at => notes[at].relation != :same_as)
     else panic("every loop has an order")
@@ -179,6 +206,51 @@ fn clearing_steps(deposits: [Size], depths: [Size], chains: Chains) -> List<Size
   }
 
   dividing_steps(must_stay, must_move, first_over)
+}
+
+// Gives each deposit those that it's in a loop of two notes with.
+fn flat_partners(loops: [Loop], layout: Layout) -> List<List<Size>> {
+  proved require layout.is_consistent() and every found in loops {
+    every context in found.contexts { layout.deposit_of.has(context) }
+  }
+
+  claim never panics
+  claim result.size == layout.members.size and every partners in result {
+    every partner in partners { partner < result.size }
+  }
+
+  claim every found in loops {
+    if found.contexts is [first, second] {
+      (a, b) = (layout.deposit_of[first], layout.deposit_of[second])
+      result[a].has(b) and result[b].has(a)
+    }
+  }
+
+  var partners_of = List<List<Size>>.filled(layout.members.size, [])
+  for found in loops {
+    [first, second] = found.contexts else continue
+    (a, b) = (layout.deposit_of[first], layout.deposit_of[second])
+    partners_of[a].push(b)
+    partners_of[b].push(a)
+  }
+
+  partners_of
+}
+
+// In a loop of two steps, one can be cut if nothing contradicts the other. The second is an order.
+fn flat_clearing_steps(deposits: [Size], depths: [Size], joined: Set<Pair>) -> List<Size> {
+  proved require deposits.size == 2 and depths.size == 2
+
+  (a, b) = (deposits[0], deposits[1])
+  (a_is_over, b_is_over) = (joined.has((a, b)), joined.has((b, a)))
+  first_is_an_order = depths[0] < depths[1]
+  first_may_hold = not b_is_over and if first_is_an_order { a != b } else { not a_is_over }
+  second_may_hold = not a_is_over and a != b
+
+  var steps = List<Size>()
+  if second_may_hold { steps.push(0) }
+  if first_may_hold { steps.push(1) }
+  steps
 }
 
 // Whether the contexts up to this one can all move, while the others stay.

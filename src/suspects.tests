@@ -44,3 +44,19 @@ test "the notes of other loops lead round nothing" {
   ]
   expect find_suspects(site([1, 2, 3, 4], notes), loops).size == 6
 }
+
+// The suspects of the loop that a note makes with "2 above 1".
+fn flat_suspects(first: Note, others: [Note]) -> List<Size> {
+  found = Loop { notes: [0, 1], contexts: [1, 2] }
+  round: List<Note> = [first, above(2, 1)]
+  find_suspects(site([1, 2, 3], round + others), [found]).keys().sorted()
+}
+
+test "of two notes that flatly contradict each other, one is a suspect if the other may hold" {
+  first = each(above(1, 2), same(1, 2))
+  is_order = first.relation == :above
+  expect flat_suspects(first, [above(1, 3), above(2, 3)]) == [0, 1]
+  expect flat_suspects(first, [above(2, 3), above(3, 1)]) == [0]
+  expect flat_suspects(first, [above(1, 3), above(3, 2)]) == if is_order { [1] } else { [] }
+  expect flat_suspects(first, [same(1, 3), same(3, 2)]) == if is_order { [] } else { [1] }
+}

@@ -46,3 +46,23 @@ proof fn still_reaches(links: [Link], kept: [Link], upper: Int, lower: Int) {
     }
   }
 }
+
+proof fn chain_begins_with_a_link(links: [Link], upper: Int, lower: Int) {
+  require is_over(links, upper, lower)
+  claim any link in links { link.upper == upper }
+  decreases max(lower, 0)
+
+  if links.first_where(link => link.lower == lower and is_over(links, upper, link.upper))
+      is some(link) {
+    chain_begins_with_a_link(links, upper, link.upper)
+  }
+}
+
+// Whether this is what `trace_batch` gives for the batch that begins with `first`.
+spec fn is_traced(far_above: [Batch], first: Int, links: [Link], deposit_count: Int) -> Bool {
+  far_above.size == deposit_count and every deposit, batch in far_above {
+    every index in 0..batch_size {
+      has_bit(batch, index) == is_implied(links, first + index, deposit)
+    }
+  }
+}

@@ -70,6 +70,16 @@ spec fn can_cut(at: Int, deposits: [Size], depths: [Size], links: [Link]) -> Boo
   }
 }
 
+proof fn flat_steps_are_exact(deposits: [Size], depths: [Size], joined: Set<Pair>, links: [Link]) {
+  require deposits.size == 2 and depths.size == 2 and depths[0] <= depths[1]
+  require joined.has((deposits[0], deposits[1])) == is_over(links, deposits[0], deposits[1])
+  require joined.has((deposits[1], deposits[0])) == is_over(links, deposits[1], deposits[0])
+  claim every at: Size {
+    flat_clearing_steps(deposits, depths, joined).has(at)
+      == (at < 2 and can_cut(at, deposits, depths, links))
+  }
+}
+
 // Whether a ranking agrees with the `rest`, and with each step of a loop but the one that's cut.
 spec fn fits_cut(ranking: Ranking, cut: Int, turned: Loop, rest: [Note], records: Records) -> Bool {
   (every note in rest { ranking.agrees_with(records, note) }) and every at, note in turned.notes {
