@@ -1,5 +1,5 @@
 // Times the library on large sites of awkward shapes, and checks the size of each answer.
-// Its argument is the number of contexts, for all but the last two sites.
+// Its argument is the number of contexts, for all but the last three sites.
 #undef NDEBUG
 #include <assert.h>
 #include <stdio.h>
@@ -235,8 +235,7 @@ static void shuffle_notes(void) {
   for (size_t i = 1; i < note_count; i++) swap_notes(i, random_below(i + 1));
 }
 
-// Times a draft with the records as they were listed, then backward, and then shuffled. Each loop is
-// from one slip, and the last line that's printed is for the site without those.
+// Times a draft with the records as they were listed, then backward, and then shuffled.
 static void expect_quick_in_any_order(const char *name, size_t loop_count, double sound_ms) {
   expect_quick_draft(loop_count, sound_ms);
 
@@ -247,8 +246,8 @@ static void expect_quick_in_any_order(const char *name, size_t loop_count, doubl
   for (size_t i = 1; i < count; i++) swap_contexts(i, random_below(i + 1));
   shuffle_notes();
   expect_quick_draft(loop_count, sound_ms);
-  note_count -= loop_count;
-  finish(name, sound_ms);
+  printf("%-51s %8.0f ms without its slips\n", name, sound_ms);
+  note_count = 0;
 }
 
 static size_t count_suspects(void) {
@@ -407,13 +406,14 @@ static void pits_over_one_floor(size_t size) {
   assert(draft.ok.sequence.links.size == count - 2);
 }
 
-static void pits_between_two_wide_spreads(void) {
+static void pits_between_two_wide_spreads(bool has_wild_note) {
   set_size(40000, 1);
   for (size_t i = 4; i <= 8000; i++) {
     note(i, harris_Relation_below, 1);
     above(i, 2);
   }
   for (size_t i = 8001; i <= 16000; i++) above(3, i);
+  for (size_t i = 8001; has_wild_note && i < 16000; i++) above(i, 16000);
   for (size_t fill = 16001; fill < count; fill += 3) {
     above(2, fill);
     above(fill, fill + 1);
@@ -423,8 +423,14 @@ static void pits_between_two_wide_spreads(void) {
 
   double sound_ms = best_time(harris_SequenceOrProblem_ok);
   for (size_t fill = 16001; fill < count; fill += 3) above(fill + 2, fill);
-  expect_quick_in_any_order("pits between two wide spreads", 8000, sound_ms);
-  assert(count_suspects() == 24000 && draft.ok.set_aside.size == 24000);
+  if (has_wild_note) {
+    // Everything now leads to everything else, though the pits' loops still don't touch.
+    above(16000, 1);
+    expect_quick_in_any_order("the same, with a wild note", 8000, sound_ms);
+  } else {
+    expect_quick_in_any_order("pits between two wide spreads", 8000, sound_ms);
+    assert(count_suspects() == 24000 && draft.ok.set_aside.size == 24000);
+  }
 }
 
 // Each site has pits of random shapes, with each base noted over its top. They hang from phases of any
@@ -468,7 +474,7 @@ static void notes_that_were_read_backward(size_t size) {
     for (size_t i = 0; i < written; i++) {
       if (random_below(one_in) == 0) above(notes[i].object, notes[i].subject);
     }
-    expect_quick_in_any_order("phases, to be read backward", note_count - written, sound_ms);
+    expect_quick_in_any_order("phases, with notes read backward", note_count - written, sound_ms);
   }
 }
 
@@ -490,5 +496,6 @@ int main(int argc, char **argv) {
   notes_that_were_read_backward(size);
   pits_over_one_floor(size);
   pits_over_one_floor(100000);
-  pits_between_two_wide_spreads();
+  pits_between_two_wide_spreads(false);
+  pits_between_two_wide_spreads(true);
 }
