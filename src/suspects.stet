@@ -16,6 +16,9 @@ import ./records { Context, Note, Records, are_distinct }
 import ./selection { leave_out }
 import ./trails { leads }
 
+// The most contexts in a loop that's judged pair by pair. It only affects speed.
+const max_short = 32
+
 // Whether some order of the contexts agrees with every note but this one of the loop that was
 // `found`, and those of the other loops.
 pub spec fn is_suspect(note: Size, found: Loop, loops: [Loop], records: Records) -> Bool {
@@ -57,9 +60,9 @@ pub fn find_suspects(records: Records, loops: [Loop]) -> Set<Size> {
     contexts_are_listed(found, records)
   }
 
-  // A column that's read backward makes thousands of loops of two notes, which may all be in one
-  // area. A search for each would be slow, so the chains for those are traced together.
-  partners_of = flat_partners(loops, layout)
+  // One area may have thousands of short loops, as when a column was read backward. A search for
+  // each would be slow, so their chains are traced together.
+  partners_of = later_partners(loops, layout)
   joined = joined_pairs(chains.links, partners_of)
   for done, found in loops {
     invariant every note in suspects { have_note(loops[..done], note) }
@@ -73,20 +76,15 @@ pub fn find_suspects(records: Records, loops: [Loop]) -> Set<Size> {
     proof contexts_are_listed(turned, records)
     deposits = turned.contexts.map(context => layout.deposit_of[context])
     depths = count_orders(turned, records.notes)
-    steps = if deposits.size == 2 {
-      flat_clearing_steps(deposits, depths, joined)
+    steps = if deposits.size <= max_short {
+      prove are_partners(deposits, partners_of) by {
+        prove every at, deposit in deposits { found.contexts.has(turned.contexts[at]) }
+      }
+
+      proof short_steps_are_exact(deposits, depths, joined, chains.links)
+      short_clearing_steps(deposits, depths, joined)
     } else {
       clearing_steps(deposits, depths, chains)
-    }
-
-    prove every at: Size {
-      steps.has(at) == (at < deposits.size and can_cut(at, deposits, depths, chains.links))
-    } by {
-      if deposits.size == 2 {
-        prove partners_of[deposits[0]].has(deposits[1])
-          and partners_of[deposits[1]].has(deposits[0])
-        flat_steps_are_exact(deposits, depths, joined, chains.links)
-      }
     }
 
     prove every at, note in turned.notes {
@@ -208,51 +206,6 @@ fn clearing_steps(deposits: [Size], depths: [Size], chains: Chains) -> List<Size
   dividing_steps(must_stay, must_move, first_over)
 }
 
-// Gives each deposit those that it's in a loop of two notes with.
-fn flat_partners(loops: [Loop], layout: Layout) -> List<List<Size>> {
-  proved require layout.is_consistent() and every found in loops {
-    every context in found.contexts { layout.deposit_of.has(context) }
-  }
-
-  claim never panics
-  claim result.size == layout.members.size and every partners in result {
-    every partner in partners { partner < result.size }
-  }
-
-  claim every found in loops {
-    if found.contexts is [first, second] {
-      (a, b) = (layout.deposit_of[first], layout.deposit_of[second])
-      result[a].has(b) and result[b].has(a)
-    }
-  }
-
-  var partners_of = List<List<Size>>.filled(layout.members.size, [])
-  for found in loops {
-    [first, second] = found.contexts else continue
-    (a, b) = (layout.deposit_of[first], layout.deposit_of[second])
-    partners_of[a].push(b)
-    partners_of[b].push(a)
-  }
-
-  partners_of
-}
-
-// In a loop of two steps, one can be cut if nothing contradicts the other. The second is an order.
-fn flat_clearing_steps(deposits: [Size], depths: [Size], joined: Set<Pair>) -> List<Size> {
-  proved require deposits.size == 2 and depths.size == 2
-
-  (a, b) = (deposits[0], deposits[1])
-  (a_is_over, b_is_over) = (joined.has((a, b)), joined.has((b, a)))
-  first_is_an_order = depths[0] < depths[1]
-  first_may_hold = not b_is_over and if first_is_an_order { a != b } else { not a_is_over }
-  second_may_hold = not a_is_over and a != b
-
-  var steps = List<Size>()
-  if second_may_hold { steps.push(0) }
-  if first_may_hold { steps.push(1) }
-  steps
-}
-
 // Whether the contexts up to this one can all move, while the others stay.
 spec fn divides(at: Int, must_stay: [Bool], must_move: [Bool], first_over: [Size]) -> Bool {
   must_move.size == must_stay.size
@@ -291,6 +244,82 @@ fn dividing_steps(must_stay: [Bool], must_move: [Bool], first_over: [Size]) -> L
 
     if at < end { steps.push(at) }
     end = if must_move[at] { 0 } else { min(end, first_over[at]) }
+  }
+
+  steps
+}
+
+// Gives each deposit those that are in a short loop with it, and could be beneath it.
+fn later_partners(loops: [Loop], layout: Layout) -> List<List<Size>> {
+  proved require layout.is_consistent() and every found in loops {
+    every context in found.contexts { layout.deposit_of.has(context) }
+  }
+
+  claim never panics
+  claim result.size == layout.members.size and are_deposits(result)
+  claim every found in loops { has_partners(found, layout.deposit_of, result) }
+
+  var partners_of = List<List<Size>>.filled(layout.members.size, [])
+  for done, found in loops {
+    invariant partners_of.size == layout.members.size and are_deposits(partners_of)
+    invariant every other in loops[..done] { has_partners(other, layout.deposit_of, partners_of) }
+
+    if found.contexts.size > max_short { continue }
+    add_partners(found.contexts.map(context => layout.deposit_of[context]), edit partners_of)
+  }
+
+  partners_of
+}
+
+fn add_partners(deposits: [Size], edit partners_of: List<List<Size>>) {
+  proved require are_deposits(partners_of)
+    and every deposit in deposits { deposit < partners_of.size }
+  claim never panics
+  claim has_grown(partners_of, old partners_of) and are_partners(deposits, partners_of)
+
+  for done, upper in deposits {
+    invariant has_grown(partners_of, old partners_of)
+    invariant every a in deposits[..done] {
+      every b in deposits { is_partner(a, b, partners_of) }
+    }
+
+    partners_of[upper].extend(deposits.filter(lower => upper < lower))
+  }
+}
+
+// Does what `clearing_steps` does, where `joined` says which of the deposits are over which.
+fn short_clearing_steps(deposits: [Size], depths: [Size], joined: Set<Pair>) -> List<Size> {
+  proved require depths.size == deposits.size
+  claim never panics
+  claim every at: Size {
+    result.has(at)
+      == (at < deposits.size and every a in 0..deposits.size {
+        every b in 0..deposits.size { lets_cut(at, a, b, deposits, depths, joined) }
+      })
+  }
+
+  var steps = List<Size>.filled_by(deposits.size, at => at)
+  for a, upper in deposits {
+    invariant every at: Size {
+      steps.has(at)
+        == (at < deposits.size and every done in 0..a {
+          every b in 0..deposits.size { lets_cut(at, done, b, deposits, depths, joined) }
+        })
+    }
+
+    spec before = steps
+    for b, lower in deposits {
+      invariant every at: Size {
+        steps.has(at)
+          == (before.has(at)
+            and every done in 0..b { lets_cut(at, a, done, deposits, depths, joined) })
+      }
+
+      if upper == lower or (upper < lower and joined.has((upper, lower))) {
+        fits_depths = depths[a] < depths[b] or (depths[a] == depths[b] and upper == lower)
+        steps.retain(at => not (a <= at < b) and (fits_depths or b <= at < a))
+      }
+    }
   }
 
   steps

@@ -1,3 +1,4 @@
+import random
 import ./helpers { above, same, site }
 
 // The suspects of the loop that the first three notes make, through 1, 2 and 3.
@@ -59,4 +60,26 @@ test "of two notes that flatly contradict each other, one is a suspect if the ot
   expect flat_suspects(first, [above(2, 3), above(3, 1)]) == [0]
   expect flat_suspects(first, [above(1, 3), above(3, 2)]) == if is_order { [1] } else { [] }
   expect flat_suspects(first, [same(1, 3), same(3, 2)]) == if is_order { [] } else { [1] }
+}
+
+test "short loops and long ones are judged alike" {
+  var rng = random.new(1)
+  for _ in 0..3000 {
+    var links = List<Link>(), deposits = List<Size>(), depths = List<Size>()
+    for upper in 0..8 {
+      for lower in upper + 1..8 {
+        if rng.below(6) == 0 { links.push(Link { upper, lower, note: 0 }) }
+      }
+    }
+
+    for _ in 0..=rng.below(6) {
+      deposits.push(rng.below(8))
+      depths.push((depths.last() else 0) + rng.below(2))
+    }
+
+    var partners_of = List<List<Size>>.filled(8, [])
+    add_partners(deposits, edit partners_of)
+    expect short_clearing_steps(deposits, depths, joined_pairs(links, partners_of))
+      == clearing_steps(deposits, depths, Chains.of(links, 8)).sorted()
+  }
 }

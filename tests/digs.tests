@@ -95,6 +95,27 @@ pub fn random_trenches(seed: u64, count: Size, joins: Size) -> Dig {
   dig
 }
 
+// Draws one loop through `count` contexts, and ways round some of its steps through other contexts.
+pub fn random_ring(seed: u64, count: Size, ways_round: Size) -> Dig {
+  var rng = random.new(seed), dig = Dig { contexts: List.filled_by(count + ways_round, at => at) }
+  var steps = List.filled_by(count, at => (at, (at + 1) % count))
+  for by_way_of in count..count + ways_round {
+    from = rng.below(count)
+    steps.extend([(from, by_way_of), (by_way_of, (from + 1 + rng.below(3)) % count)])
+  }
+
+  for (subject, object) in steps {
+    dig.notes.push(Note {
+      subject,
+      relation: if rng.below(4) == 0 { :same_as } else { :above },
+      object,
+    })
+  }
+
+  rng.shuffle(edit dig.notes)
+  dig
+}
+
 // The years are few, and take no account of depth, so ties and conflicts are common.
 fn Dig.add_dates(edit self, edit rng: Rng) {
   for _ in 0..rng.below(@contexts.size + 1) {

@@ -2,7 +2,7 @@
 import /harris { Draft, build_draft, build_sequence }
 import /src/records { Note, Records, Relation }
 import /src/statements { DraftLoop }
-import ./digs { Dig, random_dig, random_trenches }
+import ./digs { Dig, random_dig, random_ring, random_trenches }
 import ./model { bad_records, distance, expect_agreement, has_loop, steps, tangles }
 
 fn positions(notes: [Note]) -> List<Size> { List<Size>.filled_by(notes.size, at => at) }
@@ -128,6 +128,13 @@ test "drafts of several trenches agree with the model, whether or not they touch
   }
 
   expect answers["tangle"] > 20
+}
+
+test "drafts with a long loop agree with the model" {
+  set_time_limit(120s)
+  for seed in 0..40 {
+    expect_draft(random_ring(u64(seed), 28 + seed % 16, seed % 7).records())
+  }
 }
 
 test "a draft names the same bad record as the model" {

@@ -70,13 +70,76 @@ spec fn can_cut(at: Int, deposits: [Size], depths: [Size], links: [Link]) -> Boo
   }
 }
 
-proof fn flat_steps_are_exact(deposits: [Size], depths: [Size], joined: Set<Pair>, links: [Link]) {
-  require deposits.size == 2 and depths.size == 2 and depths[0] <= depths[1]
-  require joined.has((deposits[0], deposits[1])) == is_over(links, deposits[0], deposits[1])
-  require joined.has((deposits[1], deposits[0])) == is_over(links, deposits[1], deposits[0])
+spec fn are_deposits(partners_of: [List<Size>]) -> Bool {
+  every partners in partners_of {
+    every partner in partners { partner < partners_of.size }
+  }
+}
+
+spec fn has_grown(partners_of: [List<Size>], before: [List<Size>]) -> Bool {
+  partners_of.size == before.size
+    and are_deposits(partners_of)
+    and every deposit, partners in before {
+      every partner in partners { partners_of[deposit].has(partner) }
+    }
+}
+
+spec fn is_partner(upper: Size, lower: Size, partners_of: [List<Size>]) -> Bool {
+  upper >= lower or (upper < partners_of.size and partners_of[upper].has(lower))
+}
+
+spec fn are_partners(deposits: [Size], partners_of: [List<Size>]) -> Bool {
+  every a in deposits {
+    every b in deposits { is_partner(a, b, partners_of) }
+  }
+}
+
+spec fn has_partners(
+  found: Loop,
+  deposit_of: Map<Context, Size>,
+  partners_of: [List<Size>],
+) -> Bool {
+  found.contexts.size > max_short or every a in found.contexts {
+    every b in found.contexts {
+      deposit_of.has(a)
+        and deposit_of.has(b)
+        and is_partner(deposit_of[a], deposit_of[b], partners_of)
+    }
+  }
+}
+
+// What `can_cut` asks of two contexts, where `joined` stands for the chains.
+spec fn lets_cut(
+  at: Int,
+  a: Int,
+  b: Int,
+  deposits: [Size],
+  depths: [Size],
+  joined: Set<Pair>,
+) -> Bool {
+  depths.size == deposits.size
+    and 0 <= a < deposits.size
+    and 0 <= b < deposits.size
+    and if deposits[a] == deposits[b]
+        or (deposits[a] < deposits[b] and joined.has((deposits[a], deposits[b]))) {
+          not (a <= at < b)
+            and (b <= at < a
+              or depths[a] < depths[b]
+              or (depths[a] == depths[b] and deposits[a] == deposits[b]))
+        }
+}
+
+proof fn short_steps_are_exact(deposits: [Size], depths: [Size], joined: Set<Pair>, links: [Link]) {
+  require depths.size == deposits.size and every upper in deposits {
+    every lower in deposits {
+      if upper < lower { joined.has((upper, lower)) == is_over(links, upper, lower) }
+    }
+  }
+
   claim every at: Size {
-    flat_clearing_steps(deposits, depths, joined).has(at)
-      == (at < 2 and can_cut(at, deposits, depths, links))
+    can_cut(at, deposits, depths, links) == every a in 0..deposits.size {
+      every b in 0..deposits.size { lets_cut(at, a, b, deposits, depths, joined) }
+    }
   }
 }
 
