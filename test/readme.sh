@@ -30,3 +30,9 @@ check() {
 
 circular='s/\.object = 1002}/&, {1002, harris_Relation_above, 1001}/; s/{notes, 1}/{notes, 2}/'
 check "$circular; s/1001/1/g; s/1002/2/g" 1 'Check note 0\nCheck note 1\n'
+
+# These are the other ways that a call can end. The sanitizer reports any result that isn't freed.
+check '' 0 '1001 is not before 98\n'
+check 's/\.object = 1002/.object = 9/' 1 'A record is bad\n'
+stopped='The call stopped: Where at the boundary\n'
+check 's/harris_Relation_above/99/' 1 "$stopped$stopped"
