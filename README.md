@@ -28,8 +28,9 @@ int main(void) {
 
   harris_Heap heap = {0};
   harris_SequenceOrProblem result;
-  bool is_sound = harris_try_build_sequence(&heap, &records, &result) == harris_RETURNED
-    && result.kind == harris_SequenceOrProblem_ok && result.ok.conflicts.size == 0;
+  bool returned = harris_try_build_sequence(&heap, &records, &result) == harris_RETURNED;
+  if (!returned) printf("The call stopped: %s\n", harris_stopped());
+  bool is_sound = returned && result.kind == harris_SequenceOrProblem_ok && result.ok.conflicts.size == 0;
 
   // This prints "1001 is not before 98".
   if (is_sound && result.ok.deposits.data[0].not_before.is_some) {
@@ -41,6 +42,11 @@ int main(void) {
   return !is_sound;
 }
 ```
+
+**A freed heap must be zeroed before it's used again,** by `heap = (harris_Heap){0};`. Otherwise the
+next call stops at once with `harris_HEAP_LOST`, and `harris_stopped()` gives no reason for it. A heap
+whose call has stopped needs the same, after you free it. Don't zero one that you haven't freed, or its
+results leak.
 
 | You pass | Which is |
 |-|-|
@@ -84,14 +90,20 @@ it, so that site can have no unstratified finds.
 sets the doubtful notes aside and sequences the rest, so that digging can go on while they're checked.
 
 ```c
+heap = (harris_Heap){0};  // It was freed above, so it has to be zeroed again.
 harris_DraftOrBadRecord draft;
-if (harris_try_build_draft(&heap, &records, &draft) == harris_RETURNED
-    && draft.kind == harris_DraftOrBadRecord_ok) {
+if (harris_try_build_draft(&heap, &records, &draft) != harris_RETURNED) {
+  printf("The call stopped: %s\n", harris_stopped());
+} else if (draft.kind == harris_DraftOrBadRecord_ok) {
   for (size_t i = 0; i < draft.ok.set_aside.size; i++) {
     printf("Check note %" PRId64 "\n", draft.ok.set_aside.data[i]);
   }
   // Draw draft.ok.sequence, as you would any other.
+} else {
+  printf("A record is bad\n");  // draft.failed says which.
 }
+
+harris_free_heap(&heap);  // This frees the whole draft.
 ```
 
 | You get | Which is |
