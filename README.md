@@ -55,6 +55,10 @@ results leak.
 | `finds` | A context, or 0 if it's unstratified, the earliest year that the find could have been made, and whether it's intrusive |
 | `structures` | A context that's dated itself, with the earliest and latest years of its building, if known |
 
+**Every year that you pass is a real year, 0 included.** A find whose `earliest` you leave unset is of
+the year 0, which gives false limits and conflicts on a BC site. So **an undated find must be left out,**
+or marked as intrusive if the other finds are to keep their positions.
+
 | You get | Which is |
 |-|-|
 | `ok.deposits` | The boxes, level by level from the top, each with its contexts, `not_before` and `not_after`. A limit has a year and its source |

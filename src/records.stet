@@ -32,7 +32,8 @@ pub data Find {
   // Where it was found, or 0 if it's unstratified, in which case it's ignored. On a site that lists
   // 0 among its contexts, 0 means that context.
   context: Context,
-  // The first year in which it could have been made.
+  // The first year in which it could have been made. Every year is a real one, 0 included, so leave
+  // an undated find out, or mark it as intrusive.
   earliest: Year,
   // Whether it got in after the deposit was formed, as down a burrow. If so, it's ignored.
   is_intrusive: Bool,
