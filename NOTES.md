@@ -1,11 +1,7 @@
 # Notes
 
 ## Open questions
-- **What should a find in 0 mean on a site that lists 0 among its contexts?** It's still a find in that
-  deposit, which gives dates and conflicts, so such a site can't have unstratified finds. Passing over
-  it would silently break rules 3 and 7. But if your program lists 0 just because the finds register
-  uses it, it gets a box for 0, dated by those finds, and should leave 0 out. Refusing 0 as a context
-  would end the doubt, but would refuse sites that are accepted today.
+None.
 
 ## Rules that must always hold
 1. Every order that we recorded is still in the simplified sequence.
@@ -36,6 +32,7 @@
 - A site whose dates conflict still gets its sequence. A find that's too late still dates the
   deposits above the structure, whose ranges may look sound.
 - A late find is listed under one structure, the one with the earliest `latest` year.
+- Where a site lists 0, that's a context like any other, and its finds date it. The owner has settled this.
 - An intrusive find is ignored entirely, so its context needn't be listed.
 - A context that's noted as the same as itself is harmless. One that's noted as above itself, or above
   a context that's the same deposit, is a loop.
