@@ -260,9 +260,8 @@ fn later_partners(loops: [Loop], layout: Layout) -> List<List<Size>> {
   claim every found in loops { has_partners(found, layout.deposit_of, result) }
 
   var partners_of = List<List<Size>>.filled(layout.members.size, [])
-  for done, found in loops {
+  for found in loops {
     invariant partners_of.size == layout.members.size and are_deposits(partners_of)
-    invariant every other in loops[..done] { has_partners(other, layout.deposit_of, partners_of) }
 
     if found.contexts.size > max_short { continue }
     add_partners(found.contexts.map(context => layout.deposit_of[context]), edit partners_of)
@@ -277,12 +276,7 @@ fn add_partners(deposits: [Size], edit partners_of: List<List<Size>>) {
   claim never panics
   claim has_grown(partners_of, old partners_of) and are_partners(deposits, partners_of)
 
-  for done, upper in deposits {
-    invariant has_grown(partners_of, old partners_of)
-    invariant every a in deposits[..done] {
-      every b in deposits { is_partner(a, b, partners_of) }
-    }
-
+  for upper in deposits {
     partners_of[upper].extend(deposits.filter(lower => upper < lower))
   }
 }

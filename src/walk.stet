@@ -115,6 +115,14 @@ pub fn number_components(edges: [Edge], node_count: Size) -> List<Int> {
     first = walk.finished.size
     walk.visit(backward, root)
     members = walk.finished[first..]
+
+    // The walk has only found nodes that reach the root, and that finished no later than it.
+    prove every node in members { node < node_count }
+    prove are_reached(members, root, backward, earlier) and root == order[order.size - 1 - number]
+    prove every node in 0..node_count {
+      earlier.has(node) or order[..order.size - number].has(node)
+    }
+
     prove every ranking: Ranking {
       if never_falls(ranking, edges) {
         every node in members { ranking.at(node) == ranking.at(root) }

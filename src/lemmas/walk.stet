@@ -82,7 +82,6 @@ proof fn members_are_tied(
   prove never_falls_along(upside_down, backward, earlier)
 
   run_last = Ranking { ranks: nodes.map(node => Int(is_in_run(node, order, last, ranking))) }
-  prove is_in_run(order[last], order, last, ranking)
   prove every node in 0..forward.node_count {
     every next in forward.successors(node) {
       if is_in_run(next, order, last, ranking) and not earlier.has(node) {
