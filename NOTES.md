@@ -1,7 +1,10 @@
 # Notes
 
 ## Open questions
-None.
+- **Are mistakes still separate if their loops all pass through one context?** They're taken as
+  overlapping, so no time is promised. With "floor above fill" for each of 6,000 pits that cut that
+  floor, either call takes about 3 s to find the loops, and twice the pits take four times as long.
+  Notes that are just repeated upside down are quick, even where they meet.
 
 ## Rules that must always hold
 1. Every order that we recorded is still in the simplified sequence.
@@ -23,6 +26,8 @@ None.
 12. A find with any other unlisted number is refused, unless it's intrusive.
 13. Where a loop has a suspect, each of its other statements is kept, unless both its contexts are in
     the same tangle, as README.md defines one.
+14. Many separate mistakes don't make a draft slow, however much lies above or beneath them. It takes at
+    most twenty times as long as sequencing the site without them, whatever the order of the records.
 
 ## Other rules
 - Years are only compared, so the caller chooses the calendar. The demo writes 44 BC as -44.

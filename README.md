@@ -202,14 +202,14 @@ have up to 155 contexts with any numbers, up to 100 wrong notes, and bad records
   the finds after them
 - that the bad record that's named is the first
 - that a conflict has no needless or repeated note
-- the C interface and the demo
+- the C interface, the demo, and the two examples above that call the library
 
 No limit on time is proved. A test checks that mistakes around a wide layer, and many separate ones,
 take at most eight times as long to find as the sound site takes to sequence. Others check that a draft
-with many separate mistakes takes at most twenty times as long, and that a draft of 10,000 contexts
-with twenty slips takes under a second. One more checks that as many unstratified finds as contexts
-make a call at most eight times as slow. Those tests cover only certain shapes of site, and REVIEWS.md
-has others that are far slower.
+with many separate mistakes takes at most twenty times as long, with wide layers above and beneath them
+and the records in three orders, and that a draft of 10,000 contexts with twenty slips takes under a
+second. One more checks that as many unstratified finds as contexts make a call at most eight times as
+slow. Those tests cover only certain shapes of site, and REVIEWS.md has others that are far slower.
 
 ## Speed
 hosts/c/large.c times the library. These are for about three notes to a context.
@@ -221,12 +221,16 @@ hosts/c/large.c times the library. These are for about three notes to a context.
 | Every note at random, which makes thousands of loops | 2 s | minutes |
 | A draft, with twenty slips and every note on both sheets | 0.07 s | 2 s |
 | A draft, with 100 wild notes | 0.2 s | 4 s |
+| A draft, with a slip in each of the pits that are half the site, and half as many notes | 0.01 s | 0.3 s |
 
-Separate mistakes are quick to find, however many there are. But where loops overlap, each can cost
-a search of them all, and so can each note of a loop that's thousands of layers deep. The time then
-grows with the square of the site's size. It does for a sound site too, though far more slowly.
-A draft takes about as long as finding the loops and sequencing the site twice, and each loop's
-suspects cost a few searches of what lies between its contexts.
+Separate mistakes are quick to find, however many there are. But where loops of three or more notes
+overlap, or all pass through one floor, each can cost a search of them all, and so can each note of a
+loop that's thousands of layers deep. The time then grows with the square of the site's size. It does
+for a sound site too, though far more slowly.
+
+A draft takes as long as finding the loops and sequencing the site a few times. The suspects of a loop
+of more than 32 contexts also cost a few searches, among just the contexts that both lead to that loop
+and are led to from it. What only lies above or beneath a loop isn't searched.
 
 ## Where things are
 | Path | What it has |
@@ -236,4 +240,5 @@ suspects cost a few searches of what lies between its contexts.
 | src/lemmas/, proofs/ | The longer proofs, and those that Stet has saved |
 | tests/ | The slow models, the sites that are drawn for them, and cases that were worked out by hand |
 | hosts/c/ | The demo, what it prints, and the tests in C. test/hosts.sh builds and runs them |
+| test/readme.sh | Builds and runs the two examples on this page that call the library |
 | NOTES.md | Open questions, and the smaller rules |

@@ -93,3 +93,8 @@ Each of these was seen, and could hurt a user. None is counted as a bug.
   160,000 notes in all, `build_sequence` took up to 20 s. README.md warns of overlapping loops.
 - **The size limit is far beyond what finishes in good time.** A sound dig of a million contexts and
   4.5 million notes took three minutes in either call. README.md says that time grows with the square.
+
+## Since these reviews
+The slow draft, the tangle that cost another trench its notes, and README.md's silence on undated finds
+and freed heaps have been mended. The owner has settled that a listed 0 is a context like any other.
+The other cases stand.
