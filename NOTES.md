@@ -3,7 +3,7 @@
 ## Open questions
 - **Are mistakes still separate if their loops all pass through one context?** They're taken as
   overlapping, so no time is promised. With "floor above fill" for each of 6,000 pits that cut that
-  floor, either call takes about 3 s to find the loops, and twice the pits take four times as long.
+  floor, either call takes about 3 s to find the loops, and twice the pits take over 15 s.
   Notes that are just repeated upside down are quick, even where they meet.
 
 ## Rules that must always hold
