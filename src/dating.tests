@@ -1,12 +1,12 @@
 import /harris { build_sequence }
-import ./helpers { above, coin, intrusive_coin, same, site, wall }
+import ./helpers { above, coin, deposit_with, intrusive_coin, same, site, wall }
 import ./records { Find }
 
 // Context 1 lies over 2 and 3, which both lie over 4. Context 5 is the same as 3.
 fn limits(context: Context, finds: [Find], structures: [Structure] = []) -> (Limit?, Limit?) {
   notes = [above(1, 2), above(1, 3), above(2, 4), above(3, 4), same(3, 5)]
   sequence = build_sequence(site([1, 2, 3, 4, 5], notes, finds, structures))
-  deposit = sequence.deposits[sequence.deposit_of[context]]
+  deposit = deposit_with(sequence, context)
   (deposit.not_before, deposit.not_after)
 }
 

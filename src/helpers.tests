@@ -1,4 +1,5 @@
-// Short ways to write records in a test.
+// Short ways to write records in a test, and to read the answer.
+import /harris { Deposit, Sequence }
 import ./records { Context, Find, Note, Records, Structure, Year }
 
 pub fn site(
@@ -28,4 +29,8 @@ pub fn intrusive_coin(context: Context, earliest: Year) -> Find {
 
 pub fn wall(context: Context, earliest: Year?, latest: Year?) -> Structure {
   Structure { context, earliest, latest }
+}
+
+pub fn deposit_with(sequence: Sequence, context: Context) -> read Deposit {
+  sequence.deposits[sequence.deposit_of[context]]
 }

@@ -1,6 +1,6 @@
 // Drafts of small sites whose answers were worked out by hand.
 import /harris { Draft, build_draft, build_sequence }
-import /src/helpers { above, coin, intrusive_coin, same, site, wall }
+import /src/helpers { above, coin, deposit_with, intrusive_coin, same, site, wall }
 import /src/records { Note }
 
 // Each loop's statements, or just its suspects. They're sorted, as a loop may begin at any step.
@@ -26,13 +26,11 @@ fn links(draft: Draft) -> List<(Int, Int, Size)> {
 fn linked_notes(draft: Draft) -> List<Size> { draft.sequence.links.map(link => link.note).sorted() }
 
 fn levels(draft: Draft, contexts: [Int]) -> List<Size> {
-  contexts.map(context => draft.sequence.deposits[draft.sequence.deposit_of[context]].level)
+  contexts.map(context => deposit_with(draft.sequence, context).level)
 }
 
 fn earliest_years(draft: Draft, contexts: [Int]) -> List<Int?> {
-  contexts.map(
-    context => draft.sequence.deposits[draft.sequence.deposit_of[context]].not_before?.year
-  )
+  contexts.map(context => deposit_with(draft.sequence, context).not_before?.year)
 }
 
 test "a slip on both sheets" {

@@ -1,6 +1,7 @@
 // Compares the library with a slow model that's written from SPEC.md, and shares none of its code.
 import /harris { Sequence, build_sequence }
 import /src/dating { Limit, Source }
+import /src/helpers { deposit_with }
 import /src/loops { Loop }
 import /src/records { BadRecord, Context, Find, Note, Records, Relation }
 import ./digs { Dig, random_dig }
@@ -68,7 +69,7 @@ fn expect_order(records: Records, model: Model, sequence: Sequence) {
     expect sequence.deposits[at].contexts == records.contexts.filter(b => model.is_same(a, b))
 
     over = records.contexts.filter(b => model.is_over(b, a))
-    levels = over.map(b => sequence.deposits[sequence.deposit_of[b]].level)
+    levels = over.map(b => deposit_with(sequence, b).level)
     expect sequence.deposits[at].level == (levels.max() else -1) + 1
 
     for b in records.contexts {
@@ -135,7 +136,7 @@ fn Model.latest_limits(self, records: Records, context: Context) -> List<Limit> 
 
 fn expect_dates(records: Records, model: Model, sequence: Sequence) {
   for context in records.contexts {
-    deposit = sequence.deposits[sequence.deposit_of[context]]
+    deposit = deposit_with(sequence, context)
     earliest = model.earliest_limits(records, context)
     expect deposit.not_before?.year == earliest.map(limit => limit.year).max()
     if deposit.not_before is some(limit) { expect_source(records, model, context, limit, earliest) }

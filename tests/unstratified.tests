@@ -2,7 +2,7 @@
 import /harris { Draft, Sequence, build_draft, build_sequence }
 import /src/conflicts { Conflict }
 import /src/dating { Evidence, Limit }
-import /src/helpers { above, coin, intrusive_coin, site, wall }
+import /src/helpers { above, coin, deposit_with, intrusive_coin, site, wall }
 import /src/records { BadRecord, Records }
 import ./digs { Dig, random_dig }
 import ./model { expect_agreement }
@@ -67,9 +67,7 @@ test "a site with a loop may have unstratified finds" {
   expect build_sequence(records) fails :circular([only]) and only.notes.sorted() == [0, 1, 2]
 
   draft = build_draft(records)
-  deposits =
-    records.contexts.map(context => draft.sequence.deposits[draft.sequence.deposit_of[context]])
-
+  deposits = records.contexts.map(context => deposit_with(draft.sequence, context))
   limit = Limit { year: 200, source: :find(1) }
   expect draft.set_aside == [0, 1, 2]
   expect deposits.map(deposit => deposit.not_before) == [none, none, limit, limit]
