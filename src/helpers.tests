@@ -1,6 +1,6 @@
-// Short ways to write records in a test, and to read the answer.
-import /harris { Deposit, Sequence }
-import ./records { Context, Find, Note, Records, Structure, Year }
+// Short ways to write records in a test, and to check the answer.
+import /harris { Deposit, Sequence, build_draft, build_sequence }
+import ./records { BadRecord, Context, Find, Note, Records, Structure, Year }
 
 pub fn site(
   contexts: [Context],
@@ -33,4 +33,10 @@ pub fn wall(context: Context, earliest: Year?, latest: Year?) -> Structure {
 
 pub fn deposit_with(sequence: Sequence, context: Context) -> read Deposit {
   sequence.deposits[sequence.deposit_of[context]]
+}
+
+// Both calls have to name this record.
+pub fn expect_refusal(records: Records, bad: BadRecord) {
+  expect build_sequence(records) fails :bad_record(named) and named == bad
+  expect build_draft(records) fails named and named == bad
 }

@@ -33,6 +33,10 @@ fn earliest_years(draft: Draft, contexts: [Int]) -> List<Int?> {
   contexts.map(context => deposit_with(draft.sequence, context).not_before?.year)
 }
 
+fn latest_years(draft: Draft, contexts: [Int]) -> List<Int?> {
+  contexts.map(context => deposit_with(draft.sequence, context).not_after?.year)
+}
+
 test "a slip on both sheets" {
   notes = [
     above(1, 2),
@@ -89,6 +93,68 @@ test "two mistakes that touch" {
   draft = build_draft(site([1, 2, 3, 4, 5], notes))
   expect suspects(draft) == [[[1]], [[3]]]
   expect links(draft) == [(1, 4, 4), (4, 2, 5), (2, 5, 6), (5, 3, 7)]
+}
+
+test "a draft lacks a conflict that needs a note that's set aside" {
+  notes = [above(1, 2), above(2, 3), above(3, 1)]
+  finds = [coin(3, 130)]
+  built = [wall(1, none, 100)]
+  draft = build_draft(site([1, 2, 3], notes, finds, built))
+  expect draft.set_aside == [0, 1, 2]
+  expect draft.sequence.links.is_empty() and draft.sequence.conflicts.is_empty()
+  expect earliest_years(draft, [1, 2, 3]) == [none, none, 130]
+  expect latest_years(draft, [1, 2, 3]) == [100, none, none]
+
+  expect build_draft(site([1, 2, 3], notes[..2], finds, built)).sequence.conflicts is [conflict]
+    and conflict.too_late is [item]
+    and item.limit.source == :find(0)
+    and conflict.notes == [0, 1]
+}
+
+test "two slips outweigh a right note" {
+  notes = [above(1, 2), above(2, 3), above(2, 4), above(3, 1), above(4, 1)]
+  draft = build_draft(site([1, 2, 3, 4], notes, [coin(1, 1600)]))
+  expect suspects(draft) == [[[0]]] and draft.set_aside == [0]
+  expect levels(draft, [1, 2, 3, 4]) == [2, 0, 1, 1]
+  expect earliest_years(draft, [1, 2, 3, 4]) == [1600, 1600, 1600, 1600]
+}
+
+test "the longest short loop and the shortest long one have the same kind of suspects" {
+  count = each(32, 33)
+  contexts = List.filled_by(count, at => at + 1) + [101, 102]
+  round = List.filled_by(count, at => above(at + 1, (at + 1) % count + 1))
+  draft = build_draft(site(contexts, round + [above(1, 101), above(101, 102), above(102, 3)]))
+  looped = List<Size>.filled_by(count, at => at)
+  expect statements(draft) is [only] and only.flat_map(notes => notes) == looped
+  expect suspects(draft)[0].flat_map(notes => notes) == looped[2..]
+    and draft.set_aside == looped[2..]
+  expect linked_notes(draft) == [0, 1, count, count + 1, count + 2]
+}
+
+test "loops that meet at a floor" {
+  notes = [
+    above(2, 3),
+    Note { subject: 3, relation: :cuts, object: 1 },
+    above(4, 5),
+    Note { subject: 5, relation: :cuts, object: 1 },
+    above(1, 2),
+    above(1, 4),
+  ]
+  records = site([1, 2, 3, 4, 5], notes)
+  expect build_sequence(records) fails :circular(loops)
+    and loops.map(found => found.notes.sorted()) == [[0, 1, 4], [2, 3, 5]]
+
+  draft = build_draft(records)
+  expect statements(draft) == [[[0], [1], [4]], [[2], [3], [5]]]
+  expect suspects(draft) == statements(draft) and draft.set_aside == [0, 1, 2, 3, 4, 5]
+  expect levels(draft, records.contexts) == [0, 0, 0, 0, 0]
+}
+
+test "a listed 0 can be in a loop" {
+  draft = build_draft(site([0, 1, 2], [above(0, 1), above(1, 0), above(2, 0)], [coin(0, 98)]))
+  expect draft.set_aside == [0, 1] and linked_notes(draft) == [2]
+  expect earliest_years(draft, [0, 1, 2]) == [98, none, 98]
+  expect latest_years(draft, [0, 1, 2]) == [none, none, none]
 }
 
 test "no suspect" {
@@ -163,6 +229,17 @@ test "a statement with only one context in a tangle is kept" {
   expect linked_notes(draft) == [0, 3, 4, 8, 9, 10, 11, 12]
   expect draft.sequence.deposit_of[3] == draft.sequence.deposit_of[11]
   expect earliest_years(draft, [1, 2, 4, 5]) == [98, none, none, none]
+}
+
+test "a note that leads from one tangle down to another is kept" {
+  beneath =
+    muddle.map(note => Note { ..note, subject: note.subject + 10, object: note.object + 10 })
+  contexts = [1, 2, 3, 4, 5, 11, 12, 13, 14, 15]
+  draft = build_draft(site(contexts, muddle + beneath + [above(3, 13)], [coin(12, 98)]))
+  expect draft.set_aside == [1, 2, 5, 6, 10, 11, 14, 15]
+  expect linked_notes(draft) == [0, 3, 4, 8, 9, 12, 13, 17, 18]
+  expect earliest_years(draft, contexts) == [98, none, 98, none, none, 98, 98, 98, 98, 98]
+  expect latest_years(draft, contexts).all(year => year is none)
 }
 
 test "a \"same as\" in a tangle is set aside" {

@@ -2,7 +2,7 @@
 import /harris { Draft, Sequence, build_draft, build_sequence }
 import /src/conflicts { Conflict }
 import /src/dating { Evidence, Limit }
-import /src/helpers { above, coin, deposit_with, intrusive_coin, site, wall }
+import /src/helpers { above, coin, deposit_with, expect_refusal, intrusive_coin, site, wall }
 import /src/records { BadRecord, Records }
 import ./digs { Dig, random_dig }
 import ./model { expect_agreement }
@@ -13,11 +13,6 @@ fn sequence_of(records: Records) -> Sequence {
   draft = build_draft(records)
   expect draft.sequence == sequence and draft.loops.is_empty() and draft.set_aside.is_empty()
   sequence
-}
-
-fn expect_refusal(records: Records, bad: BadRecord) {
-  expect build_sequence(records) fails :bad_record(named) and named == bad
-  expect build_draft(records) fails named and named == bad
 }
 
 test "a coin off the spoil heap dates nothing, but is counted in positions" {
