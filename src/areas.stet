@@ -1,5 +1,5 @@
 // Divides a site into areas of contexts that all lead to each other, where an order leads downward
-// and "same as" leads both ways. No loop leaves its area, and an area that has one is a tangle.
+// and "same as" leads both ways. No loop leaves its area.
 part lemmas/areas
 
 import ./ranking { Ranking, agrees }
@@ -36,7 +36,7 @@ pub fn find_areas(records: Records) -> Map<Context, Int> {
   claim are_in_order(result, records) and are_connected(result, records)
 
   trails = Trails.of(records)
-  numbers = trails.tangles(List.filled(records.notes.size, false))
+  numbers = trails.number_areas(List.filled(records.notes.size, false))
   var area_of = Map<Context, Int>()
   for at, context in records.contexts {
     invariant every i in 0..at { area_of.get(records.contexts[i]) == numbers[i] }

@@ -230,10 +230,10 @@ fn Partners.flat_contradiction(
 }
 
 type Finder {
-  // It leaves out the notes that are used, and its areas are the tangles. Those come apart as notes
-  // are used, which leads to searches that find nothing.
+  // It leaves out the notes that are used. Areas come apart as notes are used, so the ones here may
+  // be too large, which leads to searches that find nothing.
   bounds: Bounds,
-  // How many more steps such searches may try before the tangles are worked out again. That takes a
+  // How many more steps such searches may try before the areas are worked out again. That takes a
   // pass over the whole site, so it waits until they've wasted as much.
   spare_steps: Size,
   search: Search,
@@ -247,7 +247,7 @@ fn Finder.new(trails: Trails, note_count: Size) -> Finder {
 
   is_left_out = List.filled(note_count, false)
   Finder {
-    bounds: Bounds { area_of: trails.tangles(is_left_out), is_left_out },
+    bounds: Bounds { area_of: trails.number_areas(is_left_out), is_left_out },
     spare_steps: trails.steps.size,
     search: Search.new(trails),
     weighted_search: graph.Search.new(trails.context_count),
@@ -255,7 +255,7 @@ fn Finder.new(trails: Trails, note_count: Size) -> Finder {
 }
 
 spec fn Finder.fits(self, trails: Trails) -> Bool {
-  are_tangles(@bounds, trails)
+  areas_hold_loops(@bounds, trails)
     and @bounds.is_left_out.size <= max_count
     and @search.fits(trails)
     and @weighted_search.paths.node_count == trails.context_count
@@ -291,7 +291,7 @@ fn Finder.count_wasted_search(edit self, trails: Trails) {
   for at in @search.contexts_reached() {
     tried = trails.steps_from[at].size
     if tried > @spare_steps {
-      @bounds.area_of = trails.tangles(@bounds.is_left_out)
+      @bounds.area_of = trails.number_areas(@bounds.is_left_out)
       @spare_steps = trails.steps.size
       return
     }
@@ -330,7 +330,7 @@ fn Finder.shortest_through(edit self, trails: Trails, first: Step, max_more: Int
 }
 
 // The loop that's found first may reach the wrong note by a long way round, and someone will have
-// to check each note in it. So this looks for a shorter loop through each note that's suspect.
+// to check each note in it. So this looks for a shorter loop through each unavoidable step.
 fn Finder.shortened(edit self, trails: Trails, notes: [Note], steps: [Step]) -> List<Step> {
   proved require @fits(trails) and @bounds.is_left_out.size == notes.size
   proved require go_round(steps, trails, @bounds) and have_an_order(steps, notes)
@@ -338,19 +338,19 @@ fn Finder.shortened(edit self, trails: Trails, notes: [Note], steps: [Step]) -> 
   claim @fits(trails) and @bounds == old @bounds
   claim go_round(result, trails, old @bounds) and have_an_order(result, notes)
 
-  suspects = @suspects(trails, steps)
+  unavoidable = @unavoidable_steps(trails, steps)
 
-  // A note that has been tried can't be in a shorter loop, so it's set aside. By going backward,
+  // A note that has been tried can't be in a shorter loop, so it's left out. By going backward,
   // each search soon meets one of those, and doesn't go round the whole loop again.
   var best = copy steps
   @bounds.is_left_out[steps[0].note] = true
-  for step in reverse suspects {
+  for step in reverse unavoidable {
     invariant @fits(trails) and differ_only_in(steps, @bounds, old @bounds)
 
-    // Whichever suspects are tried, the best so far is a real loop of notes that aren't used.
+    // Whichever steps are tried, the best so far is a real loop of notes that aren't used.
     invariant go_round(best, trails, old @bounds) and have_an_order(best, notes)
 
-    // It's set aside before its own search, or a "same as" would lead straight back.
+    // It's left out before its own search, or a "same as" would lead straight back.
     @bounds.is_left_out[step.note] = true
     shorter = @shortest_through(trails, step, best.size - 2) else continue
     if have_an_order(shorter, notes) {
@@ -377,8 +377,8 @@ spec fn differ_only_in(steps: [Step], bounds: Bounds, before: Bounds) -> Bool {
 }
 
 // Returns the steps of a loop, after its first, that a second way round couldn't avoid. If one
-// wrong note has caused the whole tangle, then every way round takes it.
-fn Finder.suspects(edit self, trails: Trails, steps: [Step]) -> List<Step> {
+// wrong note has caused all the area's loops, then every way round takes it.
+fn Finder.unavoidable_steps(edit self, trails: Trails, steps: [Step]) -> List<Step> {
   proved require @fits(trails) and go_round(steps, trails, @bounds)
   claim never panics
   claim @fits(trails) and @bounds == old @bounds
@@ -390,7 +390,7 @@ fn Finder.suspects(edit self, trails: Trails, steps: [Step]) -> List<Step> {
   })
 
   // The loop itself is a way round, so one is found. But this only saves work, so if none were,
-  // it would still be right to suspect them all.
+  // it would still be right to try them all.
   notes = other_way else return copy steps[1..]
   notes.filter_map(note => taken.get(note))
 }

@@ -22,7 +22,7 @@ test "notes that only merge are no loop" {
   expect loop_notes([same(1, 2), same(2, 3), same(3, 1), same(4, 4)]) == []
 }
 
-test "separate mistakes are all reported, even in one tangle" {
+test "separate mistakes are all reported, even in one area" {
   expect loop_notes([above(1, 2), above(2, 1), above(2, 3), above(3, 2)]) == [[0, 1], [2, 3]]
 }
 

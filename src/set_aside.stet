@@ -1,4 +1,5 @@
-// Decides which notes a draft does without.
+// Decides which notes a draft does without. First come the notes that are doubted. An area that
+// still has a loop without those is a tangle, and the reported statements in it go too.
 part lemmas/set_aside
 
 import ./areas {

@@ -169,9 +169,9 @@ pub fn Trails.cheapest(
   none
 }
 
-// Gives the same number to contexts that have trails to each other, without the notes that are left
-// out. No step leads to a lower number, so a loop can't leave its tangle.
-pub fn Trails.tangles(self, is_left_out: [Bool]) -> List<Int> {
+// Gives each context the number of its area, which is the contexts that have trails to each other
+// without the notes that are left out. No step leads to a lower number, so no loop leaves its area.
+pub fn Trails.number_areas(self, is_left_out: [Bool]) -> List<Int> {
   proved require every step in @steps { step.note < is_left_out.size }
   claim never panics
   claim result.size == @context_count

@@ -22,7 +22,7 @@ spec fn is_settled(step: Step, trails: Trails, is_used: [Bool]) -> Bool {
 }
 
 // Whether no loop can leave an area, since no step leads back to an earlier one.
-spec fn are_tangles(bounds: Bounds, trails: Trails) -> Bool {
+spec fn areas_hold_loops(bounds: Bounds, trails: Trails) -> Bool {
   every step in trails.steps {
     bounds.cover(step)
       and (bounds.is_left_out[step.note] or bounds.area_of[step.from] <= bounds.area_of[step.to])
@@ -30,7 +30,7 @@ spec fn are_tangles(bounds: Bounds, trails: Trails) -> Bool {
 }
 
 proof fn settled_by_bounds(step: Step, trails: Trails, bounds: Bounds) {
-  require are_tangles(bounds, trails) and trails.steps.has(step)
+  require areas_hold_loops(bounds, trails) and trails.steps.has(step)
   claim bounds.allow(step) or is_settled(step, trails, bounds.is_left_out)
 
   ranking = Ranking { ranks: bounds.area_of }
@@ -38,9 +38,9 @@ proof fn settled_by_bounds(step: Step, trails: Trails, bounds: Bounds) {
   prove bounds.allow(step) or rises(ranking, step, bounds.is_left_out)
 }
 
-// Within a tangle, what a search reached can be ranked after what it didn't.
+// Within an area, what a search reached can be ranked after what it didn't.
 proof fn settled_by_search(step: Step, search: Search, trails: Trails, bounds: Bounds) {
-  require are_tangles(bounds, trails) and trails.steps.has(step)
+  require areas_hold_loops(bounds, trails) and trails.steps.has(step)
   require search.is_complete(trails, bounds)
     and search.reached(step.to)
     and not search.reached(step.from)
