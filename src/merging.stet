@@ -1,4 +1,5 @@
-// Finds which contexts are the same deposit.
+// Finds which contexts are the same deposit. They're called a group until src/levels.stet has given
+// the deposit its place in the sequence.
 part lemmas/merging
 
 import ./records { Context, Note, Records, are_distinct }

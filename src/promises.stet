@@ -75,7 +75,7 @@ spec fn Sequence.is_in_or_above(self, context: Context, deposit: Int) -> Bool {
   @deposit_of.get(context) is some(home) and reaches(@links, home, deposit)
 }
 
-// No find is lost to a slip of the pen: each is in a deposit, is intrusive or has the number 0.
+// No find is lost to a mistyped number: each is in a deposit, is intrusive or has the number 0.
 spec fn Sequence.loses_no_find(self, records: Records) -> Bool {
   every find in records.finds {
     @deposit_of.has(find.context) or find.is_intrusive or find.context == 0

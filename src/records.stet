@@ -131,8 +131,8 @@ pub fn Records.are_few_enough(self) -> Bool {
     and @notes.size + @notes.count(note => note.relation == :same_as) <= max_count
 }
 
-// Fails with the first record that can't be used. A context that isn't listed is most likely a slip
-// of the pen, and taking it as a new one would silently lose the order that was meant.
+// Fails with the first record that can't be used. A context that isn't listed is most likely
+// mistyped, and taking it as a new one would silently lose the order that was meant.
 pub fn Records.validate(self) fails BadRecord {
   claim succeeds == @are_usable()
   claim if fails BadRecord(bad) { bad.is_in(self) }

@@ -109,78 +109,78 @@ pub fn find_draft_loops(records: Records) -> List<DraftLoop> {
   claim share_no_statement(result) and clear_the_site(result, records)
   claim name_their_suspects(result, records)
 
-  groups = group_notes(records)
-  restated = records.with_notes(groups.wordings)
+  catalog = catalog_statements(records)
+  restated = records.with_notes(catalog.wordings)
   plain_loops = find_loops(restated)
   suspects = find_suspects(restated, plain_loops)
-  loops = plain_loops.map(found => groups.expand(found, suspects))
+  loops = plain_loops.map(found => catalog.expand(found, suspects))
   prove every at, found in loops { found.is_in(records.notes) } by {
-    loop_carries_over(groups, plain_loops[at], found, records.notes)
+    loop_carries_over(catalog, plain_loops[at], found, records.notes)
   }
 
-  proof loops_carry_over(groups, plain_loops, loops, records)
+  proof loops_carry_over(catalog, plain_loops, loops, records)
   prove every i, found in loops {
     every j, statement in found.statements {
       statement.is_suspect == statement.would_clear(found, loops, records)
     }
   } by {
     prove plain_loops.has(plain_loops[i]) and plain_loops[i].notes.has(plain_loops[i].notes[j])
-    suspect_carries_over(groups, i, j, plain_loops, loops, records)
+    suspect_carries_over(catalog, i, j, plain_loops, loops, records)
   }
 
   loops
 }
 
-// A site's statements. Each has one wording, and the positions of the notes that make it.
-type Groups { wordings: List<Note>, notes_of: List<List<Size>> }
+// A site's statements, by number. Each has one wording, and the positions of its notes.
+type Catalog { wordings: List<Note>, notes_of: List<List<Size>> }
 
-spec fn Groups.are_of(self, notes: [Note]) -> Bool {
+spec fn Catalog.is_of(self, notes: [Note]) -> Bool {
   @notes_of.size == @wordings.size
     and @wordings.all_distinct(wording => wording)
     and (every note in notes { @wordings.has(standard_wording(note)) })
-    and every group, positions in @notes_of {
+    and every number, positions in @notes_of {
       positions.size > 0
         and are_rising(positions)
         and (every at in positions {
-          at < notes.size and standard_wording(notes[at]) == @wordings[group]
+          at < notes.size and standard_wording(notes[at]) == @wordings[number]
         })
         and every at, note in notes {
-          if standard_wording(note) == @wordings[group] { positions.has(at) }
+          if standard_wording(note) == @wordings[number] { positions.has(at) }
         }
     }
 }
 
-fn group_notes(records: Records) -> Groups {
+fn catalog_statements(records: Records) -> Catalog {
   proved require records.are_usable() and records.are_few_enough()
   claim never panics
-  claim result.are_of(records.notes)
+  claim result.is_of(records.notes)
   claim records.with_notes(result.wordings).are_usable()
   claim records.with_notes(result.wordings).are_few_enough()
 
-  var groups = Groups { wordings: [], notes_of: [] }, group_of = Map<Note, Size>()
+  var catalog = Catalog { wordings: [], notes_of: [] }, number_of = Map<Note, Size>()
   for at, note in records.notes {
-    invariant groups.are_of(records.notes[..at]) and groups.wordings.size <= at
-    invariant every wording, group in group_of { groups.wordings.get(group) == wording }
-    invariant every wording in groups.wordings {
-      group_of.has(wording)
+    invariant catalog.is_of(records.notes[..at]) and catalog.wordings.size <= at
+    invariant every wording, number in number_of { catalog.wordings.get(number) == wording }
+    invariant every wording in catalog.wordings {
+      number_of.has(wording)
         and records.contexts.has(wording.subject)
         and records.contexts.has(wording.object)
     }
 
-    invariant groups.wordings.count(other => other.relation == :same_as)
+    invariant catalog.wordings.count(other => other.relation == :same_as)
       <= records.notes[..at].count(other => other.relation == :same_as)
 
     wording = standard_wording(note)
-    if group_of.get(wording) is some(group) {
-      groups.notes_of[group].push(at)
+    if number_of.get(wording) is some(number) {
+      catalog.notes_of[number].push(at)
     } else {
-      group_of[wording] = groups.wordings.size
-      groups.wordings.push(wording)
-      groups.notes_of.push([at])
+      number_of[wording] = catalog.wordings.size
+      catalog.wordings.push(wording)
+      catalog.notes_of.push([at])
     }
   }
 
-  groups
+  catalog
 }
 
 // Rewrites a note so that all those of one statement are equal.
@@ -193,16 +193,16 @@ fn standard_wording(note: Note) -> Note {
 }
 
 // Turns a loop of wordings into one of statements.
-fn Groups.expand(self, found: Loop, suspects: Set<Size>) -> DraftLoop {
-  proved require every group in found.notes { group < @notes_of.size }
+fn Catalog.expand(self, found: Loop, suspects: Set<Size>) -> DraftLoop {
+  proved require every number in found.notes { number < @notes_of.size }
   claim never panics
   claim @is_expanded(found, result)
   claim every at, statement in result.statements {
     statement.is_suspect == suspects.has(found.notes[at])
   }
 
-  statements = found.notes.map(group => {
-    Statement { notes: @notes_of[group], is_suspect: suspects.has(group) }
+  statements = found.notes.map(number => {
+    Statement { notes: @notes_of[number], is_suspect: suspects.has(number) }
   })
 
   DraftLoop { statements, contexts: found.contexts }

@@ -91,20 +91,20 @@ pub fn Trails.of(records: Records) -> Trails {
   }
 
   context_count = records.contexts.size
-  Trails { context_count, steps_from: group_by_start(steps, context_count), steps, position_of }
+  Trails { context_count, steps_from: steps_by_start(steps, context_count), steps, position_of }
 }
 
-fn group_by_start(steps: [Step], context_count: Size) -> List<List<Step>> {
+fn steps_by_start(steps: [Step], context_count: Size) -> List<List<Step>> {
   proved require every step in steps { step.from < context_count }
   claim result.size == context_count
   claim every step in steps { result[step.from].has(step) }
-  claim every at, group in result {
-    every step in group { step.from == at and steps.has(step) }
+  claim every at, leaving in result {
+    every step in leaving { step.from == at and steps.has(step) }
   }
 
-  var groups = List<List<Step>>.filled(context_count, [])
-  for step in steps { groups[step.from].push(step) }
-  groups
+  var steps_from = List<List<Step>>.filled(context_count, [])
+  for step in steps { steps_from[step.from].push(step) }
+  steps_from
 }
 
 // Where a trail may go. It takes no note that's left out, and stays in the area that it starts in.

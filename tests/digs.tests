@@ -134,7 +134,7 @@ fn Dig.add_dates(edit self, edit rng: Rng) {
 }
 
 // Adds records of any kind at any position. Most of them are bad, and the rest are near misses.
-pub fn Dig.add_slips(edit self, seed: u64, count: Size) {
+pub fn Dig.add_bad_records(edit self, seed: u64, count: Size) {
   var rng = random.new(seed)
   for _ in 0..count {
     numbers = [pick(edit rng, @contexts), random_number(edit rng, @contexts.size)]

@@ -141,7 +141,7 @@ test "a draft names the same bad record as the model" {
   var answers = Map<Text, Int>()
   for seed in 0..500 {
     var dig = random_dig(u64(seed), 1 + seed % 13, seed % 2)
-    dig.add_slips(u64(seed), 1 + seed % 5)
+    dig.add_bad_records(u64(seed), 1 + seed % 5)
     answers.increment(expect_draft(dig.records()))
   }
 

@@ -39,10 +39,13 @@ test "an unstratified find is in no conflict" {
 }
 
 test "a find with any other unlisted number is still refused, unless it's intrusive" {
-  slip = each(9, -1, 1 << 32, Int.min_value(), Int.max_value())
+  unlisted = each(9, -1, 1 << 32, Int.min_value(), Int.max_value())
   notes = [above(1, 2)]
-  expect_refusal(site([1, 2], notes, [coin(0, 50), coin(slip, 60)]), :unknown_context_in_find(1))
-  expect sequence_of(site([1, 2], notes, [coin(0, 50), intrusive_coin(slip, 60)]))
+  expect_refusal(
+    site([1, 2], notes, [coin(0, 50), coin(unlisted, 60)]),
+    :unknown_context_in_find(1),
+  )
+  expect sequence_of(site([1, 2], notes, [coin(0, 50), intrusive_coin(unlisted, 60)]))
     == sequence_of(site([1, 2], notes))
 }
 
@@ -122,7 +125,7 @@ fn expect_same_answers(before: Records, after: Records, positions: [Size]) {
 // Returns the kind of answer, so that a test can see that its sites aren't all alike.
 fn expect_no_change(seed: u64, size: Size, added: Size) -> ignorable Text {
   var before = random_dig(seed, size, Int(seed % 3), 1 + Int(seed % 2))
-  before.add_slips(seed, Int(seed % 5) / 2)
+  before.add_bad_records(seed, Int(seed % 5) / 2)
   var after = copy before
   positions = after.add_finds_in_0(seed, added)
   answer = expect_agreement(after.records())
