@@ -6,11 +6,13 @@
 part lemmas/suspects
 
 import ./areas { are_in_order, areas_outrank, find_areas, is_within_an_area, rank_by_area }
-import ./chains { Chains, Key }
+import ./chains { Chains }
 import ./levels { Layout, lay_out }
 import ./links { Link, Pair, is_over, joined_pairs, reaches, reaches_on, simplified_links }
+import ./long_loops
 import ./loops { Loop, have_note, leave_a_ranking, share_no_note }
 import ./merging { is_grouping, noted_as_same, same_contexts_agree }
+import ./placed_loops { can_cut }
 import ./ranking { Ranking, can_be_ranked }
 import ./records { Context, Note, Records, are_distinct }
 import ./selection { leave_out }
@@ -84,7 +86,7 @@ pub fn find_suspects(records: Records, loops: [Loop]) -> Set<Size> {
       proof short_steps_are_exact(deposits, depths, joined, chains.links)
       short_clearing_steps(deposits, depths, joined)
     } else {
-      clearing_steps(deposits, depths, chains)
+      long_loops.cuttable_steps(deposits, depths, chains)
     }
 
     prove every at, note in turned.notes {
@@ -161,94 +163,6 @@ fn count_orders(found: Loop, notes: [Note]) -> List<Size> {
   depths
 }
 
-// Returns the steps of a loop that could each be cut to leave no loop. Step n leads on from
-// context n, and cutting it moves the contexts up to n beneath all the others.
-//
-// So no chain may lead from a context that's moved to one that isn't, and a chain that disagrees
-// with the depths has to lead from one that isn't moved to one that is.
-fn clearing_steps(deposits: [Size], depths: [Size], chains: Chains) -> List<Size> {
-  proved require depths.size == deposits.size
-  proved require every deposit in deposits { deposit < chains.deposit_count }
-  claim never panics
-  claim terminates
-  claim every at: Size {
-    result.has(at) == (at < deposits.size and can_cut(at, deposits, depths, chains.links))
-  }
-
-  count = deposits.size
-  in_order = List<Key>.filled_by(count, at => (at, 0))
-
-  // A chain disagrees if it leads to a lesser depth, or to another deposit at the same depth.
-  // That's when it leads to a higher place.
-  places = List<Key>.filled_by(count, at => (depths[at], -deposits[at]))
-  lowest_first = List<Key>.filled_by(count, at => (-depths[at], deposits[at]))
-
-  span = chains.span(deposits)
-  first_over = chains.least_leading_to(:down, deposits, in_order, span)
-  lowest_over = chains.least_leading_to(:down, deposits, lowest_first, span)
-  highest_under = chains.least_leading_to(:up, deposits, places, span)
-
-  must_stay = List.filled_by(count, at => places[highest_under[at]] < places[at])
-  must_move = List.filled_by(count, at => places[at] < places[lowest_over[at]])
-  spec links = chains.links
-
-  prove every b in 0..count {
-    every a in 0..count {
-      if reaches(links, deposits[a], deposits[b]) { first_over[b] <= a }
-    }
-  }
-
-  // So what's asked of every two contexts can be asked of each one by itself.
-  prove every at in 0..count {
-    can_cut(at, deposits, depths, links) == divides(at, must_stay, must_move, first_over)
-  }
-
-  dividing_steps(must_stay, must_move, first_over)
-}
-
-// Whether the contexts up to this one can all move, while the others stay.
-spec fn divides(at: Int, must_stay: [Bool], must_move: [Bool], first_over: [Size]) -> Bool {
-  must_move.size == must_stay.size
-    and first_over.size == must_stay.size
-    and every other in 0..must_stay.size {
-      if other <= at {
-        not must_stay[other]
-      } else {
-        not must_move[other] and first_over[other] > at
-      }
-    }
-}
-
-fn dividing_steps(must_stay: [Bool], must_move: [Bool], first_over: [Size]) -> List<Size> {
-  proved require must_move.size == must_stay.size and first_over.size == must_stay.size
-  claim never panics
-  claim every at: Size {
-    result.has(at) == (at < must_stay.size and divides(at, must_stay, must_move, first_over))
-  }
-
-  // No step from `end` on divides them.
-  var steps = List<Size>(), end = must_stay.find(true) else must_stay.size
-  for at in reverse 0..must_stay.size {
-    invariant every step in 0..at {
-      (step < end)
-        == ((every other in 0..=step { not must_stay[other] })
-          and every other in at..must_stay.size {
-            not must_move[other] and first_over[other] > step
-          })
-    }
-
-    invariant every step: Size {
-      steps.has(step)
-        == (at <= step < must_stay.size and divides(step, must_stay, must_move, first_over))
-    }
-
-    if at < end { steps.push(at) }
-    end = if must_move[at] { 0 } else { min(end, first_over[at]) }
-  }
-
-  steps
-}
-
 // Gives each deposit those that are in a short loop with it, and could be beneath it.
 fn later_partners(loops: [Loop], layout: Layout) -> List<List<Size>> {
   proved require layout.is_consistent() and every found in loops {
@@ -281,7 +195,8 @@ fn add_partners(deposits: [Size], edit partners_of: List<List<Size>>) {
   }
 }
 
-// Does what `clearing_steps` does, where `joined` says which of the deposits are over which.
+// Does what `long_loops.cuttable_steps` does, where `joined` says which of the deposits are over
+// which.
 fn short_clearing_steps(deposits: [Size], depths: [Size], joined: Set<Pair>) -> List<Size> {
   proved require depths.size == deposits.size
   claim never panics

@@ -80,6 +80,6 @@ test "short loops and long ones are judged alike" {
     var partners_of = List<List<Size>>.filled(8, [])
     add_partners(deposits, edit partners_of)
     expect short_clearing_steps(deposits, depths, joined_pairs(links, partners_of))
-      == clearing_steps(deposits, depths, Chains.of(links, 8)).sorted()
+      == long_loops.cuttable_steps(deposits, depths, Chains.of(links, 8)).sorted()
   }
 }

@@ -52,24 +52,6 @@ spec fn are_depths(depths: [Size], found: Loop, notes: [Note]) -> Bool {
   }
 }
 
-// Whether a chain leads from one of a loop's contexts to another, and disagrees with their depths.
-spec fn disagrees(a: Int, b: Int, deposits: [Size], depths: [Size], links: [Link]) -> Bool {
-  depths.size == deposits.size
-    and 0 <= a < deposits.size
-    and 0 <= b < deposits.size
-    and reaches(links, deposits[a], deposits[b])
-    and (depths[b] < depths[a] or (depths[b] == depths[a] and deposits[a] < deposits[b]))
-}
-
-spec fn can_cut(at: Int, deposits: [Size], depths: [Size], links: [Link]) -> Bool {
-  every a in 0..deposits.size {
-    every b in 0..deposits.size {
-      not (a <= at < b and reaches(links, deposits[a], deposits[b]))
-        and (b <= at < a or not disagrees(a, b, deposits, depths, links))
-    }
-  }
-}
-
 spec fn are_deposits(partners_of: [List<Size>]) -> Bool {
   every partners in partners_of {
     every partner in partners { partner < partners_of.size }
