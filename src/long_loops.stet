@@ -1,11 +1,30 @@
 // Judges a long loop, by a few searches of the links between its contexts. The searches serve all
 // of its steps together, however many there are.
 import ./chains { Chains, Key }
-import ./links { reaches }
-import ./placed_loops { can_cut }
+import ./links { Link, reaches }
+import ./placed_loops { PlacedLoop, are_cuttable, can_cut }
 
-// Returns the steps of a loop that can each be cut.
-pub fn cuttable_steps(deposits: [Size], depths: [Size], chains: Chains) -> List<Size> {
+// Returns the notes at which each loop can be cut.
+pub fn cuttable_notes(
+  loops: [PlacedLoop],
+  take links: List<Link>,
+  deposit_count: Size,
+) -> List<Size> {
+  proved require every placed in loops { placed.fits(deposit_count) }
+  proved require every link in links { link.lower < deposit_count }
+  claim never panics
+  claim terminates
+  claim are_cuttable(result, loops, old links)
+
+  if loops.is_empty() { return [] }
+
+  chains = Chains.of(links, deposit_count)
+  loops.flat_map(placed => {
+    cuttable_steps(placed.deposits, placed.depths, chains).map(at => placed.notes[at])
+  })
+}
+
+fn cuttable_steps(deposits: [Size], depths: [Size], chains: Chains) -> List<Size> {
   proved require depths.size == deposits.size
   proved require every deposit in deposits { deposit < chains.deposit_count }
   claim never panics

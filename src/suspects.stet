@@ -6,13 +6,14 @@
 part lemmas/suspects
 
 import ./areas { are_in_order, areas_outrank, find_areas, is_within_an_area, rank_by_area }
-import ./chains { Chains }
 import ./levels { Layout, lay_out }
-import ./links { Link, Pair, is_over, joined_pairs, reaches, reaches_on, simplified_links }
+import ./links {
+  Link, Pair, are_top_down, is_over, joined_pairs, reaches, reaches_on, simplified_links,
+}
 import ./long_loops
 import ./loops { Loop, have_note, leave_a_ranking, share_no_note }
 import ./merging { is_grouping, noted_as_same, same_contexts_agree }
-import ./placed_loops { can_cut }
+import ./placed_loops { PlacedLoop, are_cuttable, can_cut }
 import ./ranking { Ranking, can_be_ranked }
 import ./records { Context, Note, Records, are_distinct }
 import ./selection { leave_out }
@@ -47,68 +48,78 @@ pub fn find_suspects(records: Records, loops: [Loop]) -> Set<Size> {
     every note in found.notes { result.has(note) == is_suspect(note, found, loops, records) }
   }
 
-  var suspects = Set<Size>()
-  if loops.is_empty() { return suspects }
+  if loops.is_empty() { return Set() }
 
-  area_of = find_areas(records)
-  rest = notes_among_loops(records, loops, area_of)
-  proof rest_can_be_ranked(rest, loops, area_of, records)
-  layout = lay_out(records.with_notes(rest)) else panic("no loop was left")
-  chains = Chains.of(simplified_links(rest, layout), layout.members.size)
-  prove is_sequence(layout.deposit_of, chains.links, rest, records)
-  prove every found in loops {
-    every context in found.contexts { layout.deposit_of.has(context) }
-  } by {
-    contexts_are_listed(found, records)
+  Placement { loops: placed_loops, links, deposit_count } = take place_loops(records, loops)
+  var short = List<PlacedLoop>(), long = List<PlacedLoop>()
+  for placed in take placed_loops {
+    if placed.notes.size <= max_short { short.push(placed) } else { long.push(placed) }
   }
 
-  // One area may have thousands of short loops, as when a column was read backward. A search for
-  // each would be slow, so their chains are traced together.
-  partners_of = later_partners(loops, layout)
-  joined = joined_pairs(chains.links, partners_of)
+  var suspects = Set.of(short_cuttable_notes(short, links, deposit_count))
+  suspects.extend(long_loops.cuttable_notes(long, links, deposit_count))
+  suspects
+}
+
+// A site's loops, in order, and the links of the sequence that they're placed in.
+type Placement { loops: List<PlacedLoop>, links: List<Link>, deposit_count: Size }
+
+// Sequences the notes that are in no loop, and finds where each loop lies in that sequence.
+fn place_loops(records: Records, loops: [Loop]) -> Placement {
+  proved require records.are_usable() and records.are_few_enough()
+  proved require every found in loops {
+    found.is_in(records.notes) and are_distinct(found.contexts)
+  }
+
+  proved require leave_a_ranking(loops, records)
+  claim never panics
+  claim terminates
+  claim are_top_down(result.links)
+    and every link in result.links { link.lower < result.deposit_count }
+  claim result.loops.size == loops.size and every at, placed in result.loops {
+    placed.fits(result.deposit_count)
+      and is_cut_at_suspects(placed, result.links, loops[at], loops, records)
+  }
+
+  area_of = find_areas(records)
+  rest = unlooped_notes_within_areas(records, loops, area_of)
+  proof rest_can_be_ranked(rest, loops, area_of, records)
+  layout = lay_out(records.with_notes(rest)) else panic("no loop was left")
+  links = simplified_links(rest, layout)
+  prove is_sequence(layout.deposit_of, links, rest, records)
+
+  var placed_loops = List<PlacedLoop>()
   for done, found in loops {
-    invariant every note in suspects { have_note(loops[..done], note) }
-    invariant every other in loops[..done] {
-      every note in other.notes {
-        suspects.has(note) == is_suspect(note, other, loops, records)
-      }
+    invariant placed_loops.size == done and every at, placed in placed_loops {
+      placed.fits(layout.members.size)
+        and is_cut_at_suspects(placed, links, loops[at], loops, records)
     }
 
     turned = ending_with_an_order(found, records.notes)
     proof contexts_are_listed(turned, records)
     deposits = turned.contexts.map(context => layout.deposit_of[context])
     depths = count_orders(turned, records.notes)
-    steps = if deposits.size <= max_short {
-      prove are_partners(deposits, partners_of) by {
-        prove every at, deposit in deposits { found.contexts.has(turned.contexts[at]) }
-      }
-
-      proof short_steps_are_exact(deposits, depths, joined, chains.links)
-      short_clearing_steps(deposits, depths, joined)
-    } else {
-      long_loops.cuttable_steps(deposits, depths, chains)
-    }
-
     prove every at, note in turned.notes {
-      steps.has(at) == is_suspect(note, found, loops, records)
+      can_cut(at, deposits, depths, links) == is_suspect(note, found, loops, records)
     } by {
-      cut_is_exact(at, turned, deposits, depths, layout.deposit_of, chains.links, rest, records)
+      cut_is_exact(at, turned, deposits, depths, layout.deposit_of, links, rest, records)
       cut_names_suspect(at, turned, found, loops, rest, area_of, records)
     }
 
-    named = steps.map(at => turned.notes[at])
-    prove every note in named { found.notes.has(note) }
-    prove every note in found.notes { named.has(note) == is_suspect(note, found, loops, records) }
-    suspects.extend(named)
+    placed_loops.push(PlacedLoop { notes: turned.notes, deposits, depths })
   }
 
-  suspects
+  Placement { loops: placed_loops, links, deposit_count: layout.members.size }
 }
 
 // Returns the notes that are in no loop, apart from those that lead out of an area. No chain that
 // takes one of those comes back, and to follow it would cost each loop all that's above or beneath
 // it.
-fn notes_among_loops(records: Records, loops: [Loop], area_of: Map<Context, Int>) -> List<Note> {
+fn unlooped_notes_within_areas(
+  records: Records,
+  loops: [Loop],
+  area_of: Map<Context, Int>,
+) -> List<Note> {
   proved require records.are_usable() and records.are_few_enough()
   claim never panics
   claim are_outside(result, loops, area_of, records)
@@ -163,35 +174,45 @@ fn count_orders(found: Loop, notes: [Note]) -> List<Size> {
   depths
 }
 
-// Gives each deposit those that are in a short loop with it, and could be beneath it.
-fn later_partners(loops: [Loop], layout: Layout) -> List<List<Size>> {
-  proved require layout.is_consistent() and every found in loops {
-    every context in found.contexts { layout.deposit_of.has(context) }
-  }
-
+// Returns the notes at which each loop can be cut.
+fn short_cuttable_notes(loops: [PlacedLoop], links: [Link], deposit_count: Size) -> List<Size> {
+  proved require every placed in loops { placed.fits(deposit_count) }
+  proved require are_top_down(links) and every link in links { link.lower < deposit_count }
   claim never panics
-  claim result.size == layout.members.size and are_deposits(result)
-  claim every found in loops { has_partners(found, layout.deposit_of, result) }
+  claim terminates
+  claim are_cuttable(result, loops, links)
 
-  var partners_of = List<List<Size>>.filled(layout.members.size, [])
-  for found in loops {
-    invariant partners_of.size == layout.members.size and are_deposits(partners_of)
-
-    if found.contexts.size > max_short { continue }
-    add_partners(found.contexts.map(context => layout.deposit_of[context]), edit partners_of)
-  }
-
-  partners_of
+  joined = joined_pairs(links, pairs_to_ask(loops, deposit_count))
+  loops.flat_map(placed => {
+    proof short_steps_are_exact(placed.deposits, placed.depths, joined, links)
+    short_clearing_steps(placed.deposits, placed.depths, joined).map(at => placed.notes[at])
+  })
 }
 
-fn add_partners(deposits: [Size], edit partners_of: List<List<Size>>) {
-  proved require are_deposits(partners_of)
-    and every deposit in deposits { deposit < partners_of.size }
+// Gives each deposit those that are in a loop with it, and could be beneath it.
+fn pairs_to_ask(loops: [PlacedLoop], deposit_count: Size) -> List<List<Size>> {
+  proved require every placed in loops { placed.fits(deposit_count) }
   claim never panics
-  claim has_grown(partners_of, old partners_of) and are_partners(deposits, partners_of)
+  claim result.size == deposit_count and are_deposits(result)
+  claim every placed in loops { are_asked(placed.deposits, result) }
+
+  var asked_of = List<List<Size>>.filled(deposit_count, [])
+  for placed in loops {
+    invariant asked_of.size == deposit_count and are_deposits(asked_of)
+
+    ask_about(placed.deposits, edit asked_of)
+  }
+
+  asked_of
+}
+
+fn ask_about(deposits: [Size], edit asked_of: List<List<Size>>) {
+  proved require are_deposits(asked_of) and every deposit in deposits { deposit < asked_of.size }
+  claim never panics
+  claim has_grown(asked_of, old asked_of) and are_asked(deposits, asked_of)
 
   for upper in deposits {
-    partners_of[upper].extend(deposits.filter(lower => upper < lower))
+    asked_of[upper].extend(deposits.filter(lower => upper < lower))
   }
 }
 

@@ -77,9 +77,8 @@ test "short loops and long ones are judged alike" {
       depths.push((depths.last() else 0) + rng.below(2))
     }
 
-    var partners_of = List<List<Size>>.filled(8, [])
-    add_partners(deposits, edit partners_of)
-    expect short_clearing_steps(deposits, depths, joined_pairs(links, partners_of))
-      == long_loops.cuttable_steps(deposits, depths, Chains.of(links, 8)).sorted()
+    loops = [PlacedLoop { notes: List<Size>.filled_by(deposits.size, at => at), deposits, depths }]
+    expect short_cuttable_notes(loops, links, 8)
+      == long_loops.cuttable_notes(loops, links, 8).sorted()
   }
 }

@@ -52,40 +52,37 @@ spec fn are_depths(depths: [Size], found: Loop, notes: [Note]) -> Bool {
   }
 }
 
-spec fn are_deposits(partners_of: [List<Size>]) -> Bool {
-  every partners in partners_of {
-    every partner in partners { partner < partners_of.size }
-  }
-}
-
-spec fn has_grown(partners_of: [List<Size>], before: [List<Size>]) -> Bool {
-  partners_of.size == before.size
-    and are_deposits(partners_of)
-    and every deposit, partners in before {
-      every partner in partners { partners_of[deposit].has(partner) }
-    }
-}
-
-spec fn is_partner(upper: Size, lower: Size, partners_of: [List<Size>]) -> Bool {
-  upper >= lower or (upper < partners_of.size and partners_of[upper].has(lower))
-}
-
-spec fn are_partners(deposits: [Size], partners_of: [List<Size>]) -> Bool {
-  every a in deposits {
-    every b in deposits { is_partner(a, b, partners_of) }
-  }
-}
-
-spec fn has_partners(
+// Whether the loop that was `found` is placed so that it can be cut at just its suspects.
+spec fn is_cut_at_suspects(
+  placed: PlacedLoop,
+  links: [Link],
   found: Loop,
-  deposit_of: Map<Context, Size>,
-  partners_of: [List<Size>],
+  loops: [Loop],
+  records: Records,
 ) -> Bool {
-  found.contexts.size > max_short or every a in found.contexts {
-    every b in found.contexts {
-      deposit_of.has(a)
-        and deposit_of.has(b)
-        and is_partner(deposit_of[a], deposit_of[b], partners_of)
+  every note: Size {
+    placed.can_cut_at(note, links)
+      == (found.notes.has(note) and is_suspect(note, found, loops, records))
+  }
+}
+
+spec fn are_deposits(asked_of: [List<Size>]) -> Bool {
+  every asked in asked_of {
+    every lower in asked { lower < asked_of.size }
+  }
+}
+
+spec fn has_grown(asked_of: [List<Size>], before: [List<Size>]) -> Bool {
+  asked_of.size == before.size and are_deposits(asked_of) and every upper, asked in before {
+    every lower in asked { asked_of[upper].has(lower) }
+  }
+}
+
+// Whether each of these deposits is asked about each later one.
+spec fn are_asked(deposits: [Size], asked_of: [List<Size>]) -> Bool {
+  every upper in deposits {
+    every lower in deposits {
+      upper >= lower or (upper < asked_of.size and asked_of[upper].has(lower))
     }
   }
 }
