@@ -1,25 +1,31 @@
 // Finds the notes of a loop that could each be its only mistake.
 //
-// The notes that are in no loop have a sequence. Without one of its notes a loop is a path, and
-// that note is a suspect if the sequence agrees with the path. To try each note in turn would take
-// a search for each, and a loop can be thousands deep, so they're all judged together.
+// The notes that are in no loop have a sequence, and each loop is placed in that. A loop that's cut
+// at one of its notes is a path, and that note is a suspect if the sequence agrees with the path.
+//
+// There are two methods of judging where a loop can be cut. They give the same answer, but each
+// would be slow at the other's job:
+// - src/short_loops.stet looks at every two contexts of a loop, which is too many pairs if the loop
+//   is thousands deep.
+// - src/long_loops.stet makes a few searches for each loop. Those can cover its whole area, which
+//   is too much if the area has thousands of loops, as when a column was read backward. A site has
+//   room for far fewer long ones.
 part lemmas/suspects
 
 import ./areas { are_in_order, areas_outrank, find_areas, is_within_an_area, rank_by_area }
 import ./levels { Layout, lay_out }
-import ./links {
-  Link, Pair, are_top_down, is_over, joined_pairs, reaches, reaches_on, simplified_links,
-}
+import ./links { Link, are_top_down, reaches, reaches_on, simplified_links }
 import ./long_loops
 import ./loops { Loop, have_note, leave_a_ranking, share_no_note }
 import ./merging { is_grouping, noted_as_same, same_contexts_agree }
-import ./placed_loops { PlacedLoop, are_cuttable, can_cut }
+import ./placed_loops { PlacedLoop, can_cut }
 import ./ranking { Ranking, can_be_ranked }
 import ./records { Context, Note, Records, are_distinct }
 import ./selection { leave_out }
+import ./short_loops
 import ./trails { leads }
 
-// The most contexts in a loop that's judged pair by pair. It only affects speed.
+// The most contexts in a short loop. It only affects speed.
 const max_short = 32
 
 // Whether some order of the contexts agrees with every note but this one of the loop that was
@@ -56,7 +62,7 @@ pub fn find_suspects(records: Records, loops: [Loop]) -> Set<Size> {
     if placed.notes.size <= max_short { short.push(placed) } else { long.push(placed) }
   }
 
-  var suspects = Set.of(short_cuttable_notes(short, links, deposit_count))
+  var suspects = Set.of(short_loops.cuttable_notes(short, links, deposit_count))
   suspects.extend(long_loops.cuttable_notes(long, links, deposit_count))
   suspects
 }
@@ -172,85 +178,4 @@ fn count_orders(found: Loop, notes: [Note]) -> List<Size> {
   }
 
   depths
-}
-
-// Returns the notes at which each loop can be cut.
-fn short_cuttable_notes(loops: [PlacedLoop], links: [Link], deposit_count: Size) -> List<Size> {
-  proved require every placed in loops { placed.fits(deposit_count) }
-  proved require are_top_down(links) and every link in links { link.lower < deposit_count }
-  claim never panics
-  claim terminates
-  claim are_cuttable(result, loops, links)
-
-  joined = joined_pairs(links, pairs_to_ask(loops, deposit_count))
-  loops.flat_map(placed => {
-    proof short_steps_are_exact(placed.deposits, placed.depths, joined, links)
-    short_clearing_steps(placed.deposits, placed.depths, joined).map(at => placed.notes[at])
-  })
-}
-
-// Gives each deposit those that are in a loop with it, and could be beneath it.
-fn pairs_to_ask(loops: [PlacedLoop], deposit_count: Size) -> List<List<Size>> {
-  proved require every placed in loops { placed.fits(deposit_count) }
-  claim never panics
-  claim result.size == deposit_count and are_deposits(result)
-  claim every placed in loops { are_asked(placed.deposits, result) }
-
-  var asked_of = List<List<Size>>.filled(deposit_count, [])
-  for placed in loops {
-    invariant asked_of.size == deposit_count and are_deposits(asked_of)
-
-    ask_about(placed.deposits, edit asked_of)
-  }
-
-  asked_of
-}
-
-fn ask_about(deposits: [Size], edit asked_of: List<List<Size>>) {
-  proved require are_deposits(asked_of) and every deposit in deposits { deposit < asked_of.size }
-  claim never panics
-  claim has_grown(asked_of, old asked_of) and are_asked(deposits, asked_of)
-
-  for upper in deposits {
-    asked_of[upper].extend(deposits.filter(lower => upper < lower))
-  }
-}
-
-// Does what `long_loops.cuttable_steps` does, where `joined` says which of the deposits are over
-// which.
-fn short_clearing_steps(deposits: [Size], depths: [Size], joined: Set<Pair>) -> List<Size> {
-  proved require depths.size == deposits.size
-  claim never panics
-  claim every at: Size {
-    result.has(at)
-      == (at < deposits.size and every a in 0..deposits.size {
-        every b in 0..deposits.size { lets_cut(at, a, b, deposits, depths, joined) }
-      })
-  }
-
-  var steps = List<Size>.filled_by(deposits.size, at => at)
-  for a, upper in deposits {
-    invariant every at: Size {
-      steps.has(at)
-        == (at < deposits.size and every done in 0..a {
-          every b in 0..deposits.size { lets_cut(at, done, b, deposits, depths, joined) }
-        })
-    }
-
-    spec before = steps
-    for b, lower in deposits {
-      invariant every at: Size {
-        steps.has(at)
-          == (before.has(at)
-            and every done in 0..b { lets_cut(at, a, done, deposits, depths, joined) })
-      }
-
-      if upper == lower or (upper < lower and joined.has((upper, lower))) {
-        fits_depths = depths[a] < depths[b] or (depths[a] == depths[b] and upper == lower)
-        steps.retain(at => not (a <= at < b) and (fits_depths or b <= at < a))
-      }
-    }
-  }
-
-  steps
 }

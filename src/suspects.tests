@@ -78,7 +78,7 @@ test "short loops and long ones are judged alike" {
     }
 
     loops = [PlacedLoop { notes: List<Size>.filled_by(deposits.size, at => at), deposits, depths }]
-    expect short_cuttable_notes(loops, links, 8)
+    expect short_loops.cuttable_notes(loops, links, 8)
       == long_loops.cuttable_notes(loops, links, 8).sorted()
   }
 }
