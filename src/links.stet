@@ -144,18 +144,6 @@ fn recorded_links(notes: [Note], deposit_of: Map<Context, Size>) -> List<Link> {
   links
 }
 
-// Deposits are traced in batches, one to each bit of a word. A bit for every pair of deposits would
-// be no faster, and would take memory by the square of the site's size.
-const batch_size = 64
-
-type Batch = u64
-
-fn has_bit(batch: Batch, index: Int) -> Bool {
-  require 0 <= index < batch_size
-
-  ((batch >> index) & 1) == 1
-}
-
 fn without_implied(links: [Link], deposit_count: Size) -> List<Link> {
   proved require are_sorted(links) and have_no_repeats(links)
   proved require every link in links { link.lower < deposit_count }
@@ -170,25 +158,17 @@ fn without_implied(links: [Link], deposit_count: Size) -> List<Link> {
 
   claim are_sorted(result) and have_no_repeats(result)
 
-  var kept = List<Link>(), first = -batch_size, far_above = List<Batch>()
+  var kept = List<Link>(), tracer = Tracer {}
   for at, link in links {
     invariant every other in kept {
       links[..at].has(other) and not is_implied(links, other.upper, other.lower)
     }
 
-    invariant first == -batch_size or far_above.size == deposit_count
-    invariant first == -batch_size or every deposit, batch in far_above {
-      every index in 0..batch_size {
-        has_bit(batch, index) == is_implied(links, first + index, deposit)
-      }
-    }
+    invariant tracer.is_traced(links, deposit_count)
+    invariant at == 0 or tracer.covers(links[at - 1].upper)
 
-    if link.upper >= first + batch_size {
-      first = link.upper
-      far_above = trace_batch(links, at, deposit_count)
-    }
-
-    if not has_bit(far_above[link.lower], link.upper - first) { kept.push(link) }
+    tracer.move_to(links, at, deposit_count)
+    if not tracer.is_far_above(link.upper, link.lower) { kept.push(link) }
   }
 
   kept
@@ -210,10 +190,9 @@ pub fn joined_pairs(links: [Link], asked_of: [List<Size>]) -> Set<Pair> {
     every lower in asked { result.has((upper, lower)) == is_over(links, upper, lower) }
   }
 
-  var joined = Set<Pair>(), first = -batch_size, far_above = List<Batch>()
+  var joined = Set<Pair>(), tracer = Tracer {}
   for at, link in links {
-    invariant first == -batch_size or is_traced(far_above, first, links, asked_of.size)
-    invariant first == -batch_size or (at > 0 and first <= links[at - 1].upper)
+    invariant tracer.is_traced(links, asked_of.size)
     invariant every pair in joined { is_over(links, pair.0, pair.1) }
     invariant every other in links[..at] {
       every lower in asked_of[other.upper] {
@@ -228,16 +207,9 @@ pub fn joined_pairs(links: [Link], asked_of: [List<Size>]) -> Set<Pair> {
 
     // The longer chains from a deposit are all found at its first link.
     if at > 0 and links[at - 1].upper == link.upper { continue }
-    if link.upper >= first + batch_size {
-      first = link.upper
-      far_above = trace_batch(links, at, asked_of.size)
-    }
+    tracer.move_to(links, at, asked_of.size)
 
     asked = asked_of[link.upper]
-    prove every lower in asked {
-      has_bit(far_above[lower], link.upper - first) == is_implied(links, link.upper, lower)
-    }
-
     spec before = joined
     for done, lower in asked {
       invariant every pair in before { joined.has(pair) }
@@ -246,7 +218,7 @@ pub fn joined_pairs(links: [Link], asked_of: [List<Size>]) -> Set<Pair> {
         if is_implied(links, link.upper, other) { joined.has((link.upper, other)) }
       }
 
-      if has_bit(far_above[lower], link.upper - first) { joined.add((link.upper, lower)) }
+      if tracer.is_far_above(link.upper, lower) { joined.add((link.upper, lower)) }
     }
   }
 
@@ -259,6 +231,55 @@ pub fn joined_pairs(links: [Link], asked_of: [List<Size>]) -> Set<Pair> {
   }
 
   joined
+}
+
+// Deposits are traced in batches, one to each bit of a word. A bit for every pair of deposits would
+// be no faster, and would take memory by the square of the site's size.
+const batch_size = 64
+
+type Batch = u64
+
+fn has_bit(batch: Batch, index: Int) -> Bool {
+  require 0 <= index < batch_size
+
+  ((batch >> index) & 1) == 1
+}
+
+// Works down the links, with one batch traced at a time. That's the deposits from `first` up to
+// `end`, so a new tracer has none.
+type Tracer { first: Size = 0, end: Int = 0, far_above: List<Batch> = [] }
+
+fn Tracer.covers(self, deposit: Int) -> Bool { @first <= deposit < @end }
+
+// Whether it has the right answer for each deposit that it covers.
+spec fn Tracer.is_traced(self, links: [Link], deposit_count: Int) -> Bool {
+  every upper in @first..@end {
+    @far_above.size == deposit_count
+      and upper - @first < batch_size
+      and every lower, batch in @far_above {
+        has_bit(batch, upper - @first) == is_implied(links, upper, lower)
+      }
+  }
+}
+
+// Covers a link's upper deposit. A new batch can only begin at a deposit's first link.
+fn Tracer.move_to(edit self, links: [Link], at: Size, deposit_count: Size) {
+  proved require are_top_down(links) and every link in links { link.lower < deposit_count }
+  proved require at < links.size and @is_traced(links, deposit_count)
+  proved require @covers(links[at].upper) or at == 0 or links[at - 1].upper != links[at].upper
+  claim never panics
+  claim @is_traced(links, deposit_count) and @covers(links[at].upper)
+
+  first = links[at].upper
+  if @covers(first) { return }
+  self = Tracer { first, end: first + batch_size, far_above: trace_batch(links, at, deposit_count) }
+}
+
+// Whether `upper` lies two or more links above `lower`.
+fn Tracer.is_far_above(self, upper: Size, lower: Size) -> Bool {
+  proved require @first <= upper < @first + batch_size and lower < @far_above.size
+
+  has_bit(@far_above[lower], upper - @first)
 }
 
 // Says, for each deposit, which of a batch lie two or more links above it. The batch begins with

@@ -57,12 +57,3 @@ proof fn chain_begins_with_a_link(links: [Link], upper: Int, lower: Int) {
     chain_begins_with_a_link(links, upper, link.upper)
   }
 }
-
-// Whether this is what `trace_batch` gives for the batch that begins with `first`.
-spec fn is_traced(far_above: [Batch], first: Int, links: [Link], deposit_count: Int) -> Bool {
-  far_above.size == deposit_count and every deposit, batch in far_above {
-    every index in 0..batch_size {
-      has_bit(batch, index) == is_implied(links, first + index, deposit)
-    }
-  }
-}
