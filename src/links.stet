@@ -54,7 +54,7 @@ pub spec fn Link.has_no_earlier_note(self, notes: [Note], deposit_of: Map<Contex
   }
 }
 
-// Whether they're in order of their upper deposits, and then their lower ones.
+// Whether they're in order of their upper deposits, and then their lower ones, with none repeated.
 pub spec fn are_sorted(links: [Link]) -> Bool {
   are_top_down(links) and every j in 0..links.size {
     every i in 0..j {
@@ -84,7 +84,7 @@ pub fn simplified_links(notes: [Note], layout: Layout) -> List<Link> {
   claim every link in result { link.is_recorded(notes, layout.deposit_of) }
   claim every link in result { link.has_no_earlier_note(notes, layout.deposit_of) }
   claim every link in result { not is_implied(result, link.upper, link.lower) }
-  claim are_sorted(result) and have_no_repeats(result)
+  claim are_sorted(result)
 
   recorded = recorded_links(notes, layout.deposit_of)
   kept = without_implied(recorded, layout.members.size)
@@ -113,7 +113,7 @@ fn recorded_links(notes: [Note], deposit_of: Map<Context, Size>) -> List<Link> {
 
   claim every link in result { link.is_recorded(notes, deposit_of) }
   claim every link in result { link.has_no_earlier_note(notes, deposit_of) }
-  claim are_sorted(result) and have_no_repeats(result)
+  claim are_sorted(result)
 
   var links = List<Link>(), seen = Set<(Size, Size)>()
   for at, note in notes {
@@ -145,7 +145,7 @@ fn recorded_links(notes: [Note], deposit_of: Map<Context, Size>) -> List<Link> {
 }
 
 fn without_implied(links: [Link], deposit_count: Size) -> List<Link> {
-  proved require are_sorted(links) and have_no_repeats(links)
+  proved require are_sorted(links)
   proved require every link in links { link.lower < deposit_count }
   claim never panics
   claim every link in result {
@@ -156,7 +156,7 @@ fn without_implied(links: [Link], deposit_count: Size) -> List<Link> {
     result.has(link) or is_implied(links, link.upper, link.lower)
   }
 
-  claim are_sorted(result) and have_no_repeats(result)
+  claim are_sorted(result)
 
   var kept = List<Link>(), tracer = Tracer {}
   for at, link in links {
