@@ -58,24 +58,23 @@ pub fn notes_to_set_aside(records: Records, loops: [DraftLoop]) -> List<Size> {
   claim terminates
   claim are_to_set_aside(result, loops, records) and can_be_ranked_without(result, records)
 
-  doubted = notes_of(loops, only_doubted: true)
+  doubted = doubted_notes(loops)
 
   // Each suspect was judged without the other loops, so what they keep can still make a new one.
-  rest = leave_out(records, doubted).notes
+  rest = leave_out(records, doubted.keys()).notes
   area_of = find_areas(records.with_notes(rest))
   tangles = find_tangles(rest, area_of)
   proof tangles_are_exact(tangles, area_of, rest, loops, records)
 
-  reported = notes_of(loops, only_doubted: false)
-  doubts = Set.of(doubted)
+  reported = reported_notes(loops)
   set_aside =
-    reported.filter(at => doubts.has(at) or is_within(tangles, records.notes[at], area_of))
+    reported.filter(at => doubted.has(at) or is_within(tangles, records.notes[at], area_of))
   prove every at, note in records.notes {
     set_aside.has(at)
       == (is_doubted(at, loops) or (is_reported(at, loops) and is_within(tangles, note, area_of)))
   } by {
     prove if is_doubted(at, loops) { is_reported(at, loops) }
-    prove doubts.has(at) == is_doubted(at, loops) and reported.has(at) == is_reported(at, loops)
+    prove doubted.has(at) == is_doubted(at, loops) and reported.has(at) == is_reported(at, loops)
   }
 
   proof no_tangle_is_left(set_aside, tangles, area_of, rest, loops, records)
@@ -102,32 +101,30 @@ fn is_within(areas: Set<Int>, note: Note, area_of: Map<Context, Int>) -> Bool {
   is_within_an_area(note, area_of) and area_of.get(note.subject) is some(area) and areas.has(area)
 }
 
-fn notes_of(loops: [DraftLoop], only_doubted: Bool) -> List<Size> {
+fn doubted_notes(loops: [DraftLoop]) -> Set<Size> {
   claim never panics
-  claim are_rising(result) and every note: Size {
-    result.has(note)
-      == if only_doubted { is_doubted(note, loops) } else { is_reported(note, loops) }
-  }
+  claim every note: Size { result.has(note) == is_doubted(note, loops) }
 
   var notes = Set<Size>()
   for at, found in loops {
-    invariant every note: Size {
-      notes.has(note)
-        == if only_doubted { is_doubted(note, loops[..at]) } else { is_reported(note, loops[..at]) }
-    }
+    invariant every note: Size { notes.has(note) == is_doubted(note, loops[..at]) }
 
-    only_suspects = only_doubted and found.statements.any(statement => statement.is_suspect)
-    spec before = notes
-    for done, statement in found.statements {
-      invariant every note: Size {
-        notes.has(note)
-          == (before.has(note) or any other in found.statements[..done] {
-            other.notes.has(note) and (other.is_suspect or not only_suspects)
-          })
-      }
-
-      if statement.is_suspect or not only_suspects { notes.extend(statement.notes) }
+    has_suspect = found.statements.any(statement => statement.is_suspect)
+    for statement in found.statements {
+      if statement.is_suspect or not has_suspect { notes.extend(statement.notes) }
     }
+  }
+
+  notes
+}
+
+fn reported_notes(loops: [DraftLoop]) -> List<Size> {
+  claim never panics
+  claim are_rising(result) and every note: Size { result.has(note) == is_reported(note, loops) }
+
+  var notes = Set<Size>()
+  for found in loops {
+    for statement in found.statements { notes.extend(statement.notes) }
   }
 
   notes.keys().sorted()
