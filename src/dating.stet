@@ -74,6 +74,9 @@ pub fn gather_evidence(records: Records, end: End) -> List<Evidence> {
   }
 
   if end == :latest { return evidence }
+
+  // `Records.validate` accepts a find in 0 on any site. But it only gives a date where 0 is listed,
+  // so here that has to be asked.
   can_be_unstratified = not records.contexts.has(unstratified)
   for at, find in records.finds {
     if find.is_intrusive or (can_be_unstratified and find.context == unstratified) { continue }

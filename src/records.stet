@@ -149,6 +149,8 @@ pub fn Records.validate(self) fails BadRecord {
     }
   }
 
+  // A find in 0 is never bad, so there's no need to ask whether 0 is listed. If it is, the find is
+  // in a known context, and if it isn't, the find is unstratified.
   for at, find in @finds {
     if find.is_intrusive or find.context == unstratified { continue }
     if not listed.has(find.context) { fail :unknown_context_in_find(at) }
