@@ -19,9 +19,16 @@ pub fn cuttable_notes(
   if loops.is_empty() { return [] }
 
   chains = Chains.of(links, deposit_count)
-  loops.flat_map(placed => {
-    cuttable_steps(placed.deposits, placed.depths, chains).map(at => placed.notes[at])
-  })
+  var notes = List<Size>()
+  for done, placed in loops {
+    invariant are_cuttable(notes, loops[..done], chains.links)
+
+    found = placed.notes_at(cuttable_steps(placed.deposits, placed.depths, chains))
+    prove every note: Size { found.has(note) == placed.can_cut_at(note, chains.links) }
+    notes.extend(found)
+  }
+
+  notes
 }
 
 fn cuttable_steps(deposits: [Size], depths: [Size], chains: Chains) -> List<Size> {

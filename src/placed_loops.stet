@@ -17,6 +17,16 @@ pub spec fn PlacedLoop.fits(self, deposit_count: Int) -> Bool {
     and every deposit in @deposits { deposit < deposit_count }
 }
 
+pub fn PlacedLoop.notes_at(self, steps: [Size]) -> List<Size> {
+  proved require every at in steps { at < @notes.size }
+  claim never panics
+  claim every note: Size {
+    result.has(note) == any at, own in @notes { own == note and steps.has(at) }
+  }
+
+  steps.map(at => @notes[at])
+}
+
 // Whether these are just the notes at which their loops can be cut.
 pub spec fn are_cuttable(notes: [Size], loops: [PlacedLoop], links: [Link]) -> Bool {
   every note: Size {

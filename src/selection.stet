@@ -23,7 +23,7 @@ pub spec fn Selection.is_from(self, all: [Note], left_out: [Size]) -> Bool {
 pub fn leave_out(records: Records, left_out: [Size]) -> Selection {
   proved require records.are_usable() and records.are_few_enough()
   claim never panics
-  claim result.is_from(records.notes, left_out)
+  claim result.is_from(records.notes, left_out) and result.notes.size <= records.notes.size
   claim every note in result.notes { records.notes.has(note) }
   claim every at, note in records.notes { left_out.has(at) or result.notes.has(note) }
   claim records.with_notes(result.notes).are_usable()

@@ -61,7 +61,10 @@ pub fn notes_to_set_aside(records: Records, loops: [DraftLoop]) -> List<Size> {
   doubted = doubted_notes(loops)
 
   // Each suspect was judged without the other loops, so what they keep can still make a new one.
-  rest = leave_out(records, doubted.keys()).notes
+  left_out = doubted.keys()
+  prove every at: Size { left_out.has(at) == is_doubted(at, loops) }
+  rest = leave_out(records, left_out).notes
+  prove are_the_rest(rest, loops, records)
   area_of = find_areas(records.with_notes(rest))
   tangles = find_tangles(rest, area_of)
   proof tangles_are_exact(tangles, area_of, rest, loops, records)
@@ -110,7 +113,15 @@ fn doubted_notes(loops: [DraftLoop]) -> Set<Size> {
     invariant every note: Size { notes.has(note) == is_doubted(note, loops[..at]) }
 
     has_suspect = found.statements.any(statement => statement.is_suspect)
-    for statement in found.statements {
+    spec before = notes
+    for done, statement in found.statements {
+      invariant every note: Size {
+        notes.has(note)
+          == (before.has(note) or any other in found.statements[..done] {
+            other.notes.has(note) and (other.is_suspect or not has_suspect)
+          })
+      }
+
       if statement.is_suspect or not has_suspect { notes.extend(statement.notes) }
     }
   }
@@ -123,8 +134,18 @@ fn reported_notes(loops: [DraftLoop]) -> List<Size> {
   claim are_rising(result) and every note: Size { result.has(note) == is_reported(note, loops) }
 
   var notes = Set<Size>()
-  for found in loops {
-    for statement in found.statements { notes.extend(statement.notes) }
+  for at, found in loops {
+    invariant every note: Size { notes.has(note) == is_reported(note, loops[..at]) }
+
+    spec before = notes
+    for done, statement in found.statements {
+      invariant every note: Size {
+        notes.has(note)
+          == (before.has(note) or any other in found.statements[..done] { other.notes.has(note) })
+      }
+
+      notes.extend(statement.notes)
+    }
   }
 
   notes.keys().sorted()

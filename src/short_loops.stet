@@ -14,10 +14,17 @@ pub fn cuttable_notes(loops: [PlacedLoop], links: [Link], deposit_count: Size) -
   claim are_cuttable(result, loops, links)
 
   joined = joined_pairs(links, pairs_to_ask(loops, deposit_count))
-  loops.flat_map(placed => {
+  var notes = List<Size>()
+  for done, placed in loops {
+    invariant are_cuttable(notes, loops[..done], links)
+
     proof pairs_are_enough(placed.deposits, placed.depths, joined, links)
-    cuttable_steps(placed.deposits, placed.depths, joined).map(at => placed.notes[at])
-  })
+    found = placed.notes_at(cuttable_steps(placed.deposits, placed.depths, joined))
+    prove every note: Size { found.has(note) == placed.can_cut_at(note, links) }
+    notes.extend(found)
+  }
+
+  notes
 }
 
 // Gives each deposit those that are in a loop with it, and could be beneath it.

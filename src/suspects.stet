@@ -18,7 +18,7 @@ import ./links { Link, are_top_down, reaches, reaches_on, simplified_links }
 import ./long_loops
 import ./loops { Loop, have_note, leave_a_ranking, share_no_note }
 import ./merging { is_grouping, noted_as_same, same_contexts_agree }
-import ./placed_loops { PlacedLoop, can_cut }
+import ./placed_loops { PlacedLoop, are_cuttable, can_cut }
 import ./ranking { Ranking, can_be_ranked }
 import ./records { Context, Note, Records, are_distinct }
 import ./selection { leave_out }
@@ -58,13 +58,19 @@ pub fn find_suspects(records: Records, loops: [Loop]) -> Set<Size> {
 
   Placement { loops: placed_loops, links, deposit_count } = take place_loops(records, loops)
   var short = List<PlacedLoop>(), long = List<PlacedLoop>()
-  for placed in take placed_loops {
+  spec all = placed_loops
+  for done, placed in take placed_loops {
+    invariant every other in all[..done] { short.has(other) or long.has(other) }
+    invariant (every other in short { all.has(other) }) and every other in long { all.has(other) }
+
     if placed.notes.size <= max_short { short.push(placed) } else { long.push(placed) }
   }
 
-  var suspects = Set.of(short_loops.cuttable_notes(short, links, deposit_count))
-  suspects.extend(long_loops.cuttable_notes(long, links, deposit_count))
-  suspects
+  var cuttable = short_loops.cuttable_notes(short, links, deposit_count)
+  spec all_links = links
+  cuttable.extend(long_loops.cuttable_notes(long, links, deposit_count))
+  proof cuttable_notes_are_suspects(cuttable, all, all_links, loops, records)
+  Set.of(cuttable)
 }
 
 // A site's loops, in order, and the links of the sequence that they're placed in.

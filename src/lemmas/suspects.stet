@@ -366,3 +366,26 @@ proof fn cut_names_suspect(
     }
   }
 }
+
+// A note is in only one loop, so no other can be cut there.
+proof fn cuttable_notes_are_suspects(
+  cuttable: [Size],
+  placed_loops: [PlacedLoop],
+  links: [Link],
+  loops: [Loop],
+  records: Records,
+) {
+  require share_no_note(loops) and are_cuttable(cuttable, placed_loops, links)
+  require placed_loops.size == loops.size and every at, placed in placed_loops {
+    is_cut_at_suspects(placed, links, loops[at], loops, records)
+  }
+
+  claim every at, found in loops {
+    every note in found.notes {
+      cuttable.has(note) == is_suspect(note, found, loops, records)
+    }
+  } by {
+    prove every other, placed in placed_loops { other == at or not placed.can_cut_at(note, links) }
+    prove cuttable.has(note) == placed_loops[at].can_cut_at(note, links)
+  }
+}
