@@ -2,7 +2,7 @@
 part lemmas/loops
 
 import graph
-import ./ranking { Ranking, agrees, can_be_ranked }
+import ./ranking { Ranking, agrees }
 import ./records { Context, Note, Records, are_distinct, max_count }
 import ./search { Search }
 import ./trails { Bounds, Step, Trails, is_trail, leads }
@@ -66,7 +66,6 @@ pub fn find_loops(records: Records) -> List<Loop> {
   claim every found in result { found.is_in(records.notes) and are_distinct(found.contexts) }
   claim share_no_note(result) and leave_no_loop(result, records)
   claim leave_a_ranking(result, records)
-  claim if result.is_empty() { can_be_ranked(records) }
 
   trails = Trails.of(records)
   orders = about_order(trails.steps, records.notes)

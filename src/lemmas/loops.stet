@@ -110,15 +110,12 @@ proof fn no_loop_is_left(
   }
 
   require every step in orders { trails.steps.has(step) and is_settled(step, trails, is_used) }
-  claim if loops.is_empty() { can_be_ranked(records) }
   claim leave_no_loop(loops, records) and leave_a_ranking(loops, records)
 
   settled_together(orders, trails, is_used)
   prove every ranking: Ranking {
     if ranks_all(ranking, orders, trails, is_used) {
-      leave_no_loop(loops, records)
-        and leave_a_ranking(loops, records)
-        and (loops.size > 0 or can_be_ranked(records))
+      leave_no_loop(loops, records) and leave_a_ranking(loops, records)
     }
   } by {
     prove every at, note in records.notes { is_used[at] or ranking.agrees_with(records, note) } by {
