@@ -7,7 +7,9 @@ import ./src/levels { Layout, lay_out }
 import ./src/links {
   Link, are_sorted, have_no_repeats, is_implied, reaches, reaches_on, simplified_links,
 }
-import ./src/loops { Loop, find_loops, leave_no_loop, loop_has_no_ranking, share_no_note }
+import ./src/loops {
+  Loop, find_loops, leave_no_loop, loop_has_no_ranking, loops_defy_rankings, share_no_note,
+}
 import ./src/merging { is_grouping, noted_as_same }
 import ./src/ranking { Ranking, can_be_ranked }
 import ./src/records { BadRecord, Context, Records, are_distinct }
@@ -191,14 +193,13 @@ export fn build_draft(records: Records) -> Draft fails BadRecord {
   loops = find_draft_loops(records)
   set_aside = notes_to_set_aside(records, loops)
   kept = leave_out(records, set_aside)
-  proof ranking_rules_out_loops(records.with_notes(kept.notes))
-  sequence = build_sequence(records.with_notes(kept.notes)) catch _ {
-    panic("the notes that are kept have no loop")
-  }
-
+  cleared = records.with_notes(kept.notes)
+  prove can_be_ranked(cleared)
+  prove every other: Loop { not other.is_in(cleared.notes) } by { loops_defy_rankings(cleared) }
+  sequence = build_sequence(cleared) catch _ { panic("the notes that are kept have no loop") }
   draft = Draft { sequence: sequence.with_notes_at(kept.positions), loops, set_aside }
   proof kept_notes_carry_over(draft, sequence, kept, records)
-  proof no_loop_is_missed(draft, records)
+  proof loops_defy_rankings(records)
   proof cures_are_named(draft, records)
   proof others_are_spared(draft, records)
   draft

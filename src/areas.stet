@@ -4,7 +4,7 @@ part lemmas/areas
 
 import ./ranking { Ranking, agrees }
 import ./records { Context, Note, Records }
-import ./trails { Step, Trails, leads }
+import ./trails { Trails, notes_are_steps }
 
 // Whether each context has a number, and no note leads to a lower one.
 pub spec fn are_in_order(area_of: Map<Context, Int>, records: Records) -> Bool {

@@ -5,7 +5,7 @@ import graph
 import ./ranking { Ranking, agrees }
 import ./records { Context, Note, Records, are_distinct, max_count }
 import ./search { Search }
-import ./trails { Bounds, Step, Trails, is_trail, leads }
+import ./trails { Bounds, Step, Trails, is_trail, leads, notes_are_steps }
 
 // Notes that together put a context over itself, so at least one of them is wrong.
 pub data Loop {

@@ -1,5 +1,7 @@
 // Follows the notes from context to context, to find those behind a contradiction. It works on the
 // notes as they were written, so a trail includes the "same as" notes that it depends on.
+part lemmas/trails
+
 import graph
 import ./ranking { Ranking }
 import ./records { Context, Note, Records, max_count }

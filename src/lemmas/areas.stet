@@ -1,16 +1,6 @@
 // Why each area can be put in order by itself.
 part of areas
 
-proof fn notes_are_steps(trails: Trails, records: Records) {
-  require records.are_usable() and trails.follow(records)
-  claim every at, note in records.notes {
-    (subject, object) = (trails.position_of[note.subject], trails.position_of[note.object])
-    (not leads(note, note.subject, note.object) or trails.steps.has(Step(at, subject, object)))
-      and (not leads(note, note.object, note.subject)
-        or trails.steps.has(Step(at, object, subject)))
-  }
-}
-
 // Ranks the contexts by their areas, and within each as `inner` does.
 pub spec fn rank_by_area(inner: Ranking, area_of: Map<Context, Int>, records: Records) -> Ranking {
   width = 2 * bound(inner.ranks)

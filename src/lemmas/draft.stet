@@ -1,35 +1,5 @@
-// Why a draft has a sequence, and why that sequence and its loops keep their promises.
+// Why a draft's sequence and its loops keep their promises.
 part of harris
-
-proof fn ranking_rules_out_loops(records: Records) {
-  require can_be_ranked(records)
-  claim every other: Loop { not other.is_in(records.notes) }
-
-  prove every ranking: Ranking {
-    every other: Loop {
-      if other.is_in(records.notes) {
-        any note in records.notes { not ranking.agrees_with(records, note) }
-      }
-    }
-  } by {
-    loop_has_no_ranking(other, records.notes, context => ranking.of_context(records, context))
-  }
-}
-
-proof fn no_loop_is_missed(draft: Draft, records: Records) {
-  require clear_the_site(draft.loops, records)
-  claim draft.misses_no_loop(records)
-
-  prove every ranking: Ranking {
-    every other: Loop {
-      if other.is_in(records.notes) {
-        any at in other.notes { not ranking.agrees_with(records, records.notes[at]) }
-      }
-    }
-  } by {
-    loop_has_no_ranking(other, records.notes, context => ranking.of_context(records, context))
-  }
-}
 
 // To do without the other loops is to do without the rest of the cure, and more.
 proof fn cures_are_named(draft: Draft, records: Records) {

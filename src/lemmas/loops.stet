@@ -119,18 +119,10 @@ proof fn no_loop_is_left(
     }
   } by {
     prove every at, note in records.notes { is_used[at] or ranking.agrees_with(records, note) } by {
-      (subject, object) = (trails.position_of[note.subject], trails.position_of[note.object])
-      forward = Step(at, subject, object)
-      backward = Step(at, object, subject)
-      prove if leads(note, note.subject, note.object) { trails.steps.has(forward) }
-      prove if leads(note, note.object, note.subject) { trails.steps.has(backward) }
+      notes_are_steps(trails, records)
     }
 
-    prove every other: Loop {
-      if other.is_in(records.notes) { other.shares_a_note_with(loops) }
-    } by {
-      loop_has_no_ranking(other, records.notes, context => ranking.of_context(records, context))
-    }
+    loops_defy_rankings(records)
   }
 }
 
@@ -155,5 +147,18 @@ pub proof fn loop_has_no_ranking(found: Loop, notes: [Note], rank_of: fn(Context
 
     prove leads(notes[found.notes[contexts.size - 1]], contexts[contexts.size - 1], contexts[0])
     prove every context in contexts { rank_of(context) == rank_of(contexts[0]) }
+  }
+}
+
+// The same, for every loop and every ranking at once.
+pub proof fn loops_defy_rankings(records: Records) {
+  claim every ranking: Ranking {
+    every found: Loop {
+      if found.is_in(records.notes) {
+        any at in found.notes { not ranking.agrees_with(records, records.notes[at]) }
+      }
+    }
+  } by {
+    loop_has_no_ranking(found, records.notes, context => ranking.of_context(records, context))
   }
 }
