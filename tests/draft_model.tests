@@ -2,8 +2,9 @@
 import /harris { Draft, build_draft, build_sequence }
 import /src/records { Note, Records, Relation }
 import /src/statements { DraftLoop }
+import ./agreement { expect_agreement }
 import ./digs { Dig, random_dig, random_ring, random_trenches }
-import ./model { bad_records, distance, expect_agreement, has_loop, steps, tangles }
+import ./model { bad_records, distance, has_loop, steps, tangles }
 
 fn positions(notes: [Note]) -> List<Size> { List<Size>.filled_by(notes.size, at => at) }
 

@@ -4,8 +4,8 @@ import /src/conflicts { Conflict }
 import /src/dating { Evidence, Limit }
 import /src/helpers { above, coin, deposit_with, expect_refusal, intrusive_coin, site, wall }
 import /src/records { BadRecord, Records }
+import ./agreement { expect_agreement }
 import ./digs { Dig, random_dig }
-import ./model { expect_agreement }
 
 // The sequence of a site with no loop, which both calls have to give.
 fn sequence_of(records: Records) -> Sequence {

@@ -1,0 +1,107 @@
+// Tests `build_sequence` against the slow model, on sites that are drawn at random.
+import /harris { build_sequence }
+import /src/records { Note, Relation }
+import ./agreement { expect_agreement }
+import ./digs { Dig, random_dig }
+import ./model { distance, steps }
+
+test "small sites agree with the model" {
+  var answers = Map<Text, Int>()
+  for seed in 0..1500 {
+    answers.increment(expect_agreement(random_dig(u64(seed), 1 + seed % 11, seed % 4).records()))
+  }
+
+  expect ["sound", "conflicts", "loops"].all(kind => answers[kind] > 100)
+}
+
+test "sites of more than one batch agree with the model" {
+  for seed in 0..12 {
+    expect_agreement(random_dig(u64(seed), 100 + seed * 5, seed % 3).records())
+  }
+}
+
+test "sites of every size up to two batches agree with the model" {
+  count = each(12..=130)
+  deposit_size = each(1, 2, 6)
+  expect_agreement(random_dig(u64(count), count, 0, deposit_size).records())
+}
+
+test "sites with many mistakes agree with the model" {
+  set_time_limit(120s)
+  var answers = Map<Text, Int>()
+  for seed in 0..300 {
+    dig = random_dig(u64(seed), 6 + seed % 71, 4 + seed % 97, 1 + seed % 4)
+    answers.increment(expect_agreement(dig.records()))
+  }
+
+  expect answers["many loops"] > 150
+}
+
+test "sites with bad records agree with the model" {
+  var answers = Map<Text, Int>()
+  for seed in 0..1500 {
+    var dig = random_dig(u64(seed), 1 + seed % 13, seed % 2)
+    dig.add_bad_records(u64(seed), 1 + seed % 5)
+    answers.increment(expect_agreement(dig.records()))
+  }
+
+  kinds = [
+    "repeated_context",
+    "unknown_context_in_note",
+    "unknown_context_in_find",
+    "unknown_context_in_structure",
+    "structure_ends_before_it_begins",
+    "sound",
+  ]
+  expect kinds.all(kind => answers[kind] > 50)
+}
+
+type UpTo40 = Int where 0 <= it <= 40
+
+// The seeds above never change. With these, `stet test --for 5m` goes on finding new sites.
+test "a site from any seed agrees with the model" (seed: u64, size: UpTo40, mistakes: UpTo40) {
+  for deposit_size in [1, 4] {
+    expect_agreement(random_dig(seed, size + 1, 0, deposit_size).records())
+    expect_agreement(random_dig(seed, size + 1, mistakes, deposit_size).records())
+  }
+}
+
+type Few = Int where 0 <= it < 5
+
+test "any notes at all agree with the model" (written: List<(Few, Relation, Few)>) {
+  notes = written.map(((subject, relation, object)) => Note { subject, relation, object })
+  expect_agreement(Dig { contexts: [3, 1, 4, 0, 2], notes }.records())
+}
+
+// Adds a note of each kind in turn to a site that has no loop. Returns the kinds that made one.
+fn expect_shortest_loops(sound: Dig, position: Size) -> List<Relation> {
+  (subject, object) = (sound.contexts[0], sound.contexts[1])
+  wrong = position % (sound.notes.size + 1)
+  var circular = List<Relation>()
+  for relation in Relation.all {
+    note = Note { subject, relation, object }
+
+    // With no way back there's no loop, and with two, the contexts were the same already.
+    [way_back] =
+      steps(note).filter_map(((from, to)) => distance(sound.notes, to, from)) else continue
+    var dig = copy sound
+    dig.notes.insert(wrong, note)
+    expect build_sequence(dig.records()) fails :circular([only])
+      and only.notes.has(wrong)
+      and only.notes.size == way_back + 1
+    circular.push(relation)
+  }
+
+  circular
+}
+
+test "one wrong note of any kind is reported once, in the shortest loop that there is" {
+  set_time_limit(120s)
+  deposit_size = each(1, 3)
+  var circular = List<Relation>()
+  for seed in 0..600 {
+    circular.extend(expect_shortest_loops(random_dig(u64(seed), 24, 0, deposit_size), seed))
+  }
+
+  expect Relation.all.all(relation => circular.count(other => other == relation) > 50)
+}
