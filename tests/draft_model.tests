@@ -4,7 +4,8 @@ import /src/records { Note, Records, Relation }
 import /src/statements { DraftLoop }
 import ./agreement { expect_agreement }
 import ./digs { Dig, random_dig, random_ring, random_trenches }
-import ./model { bad_records, distance, has_loop, steps, tangles }
+import ./model { bad_records, has_loop, steps, tangles }
+import ./trials { one_wrong_note }
 
 fn positions(notes: [Note]) -> List<Size> { List<Size>.filled_by(notes.size, at => at) }
 
@@ -164,32 +165,23 @@ test "a draft of any notes at all agrees with the model" (written: List<(Few, Re
   expect_draft(Dig { contexts: [3, 1, 4, 0, 2], notes }.records())
 }
 
-// Adds a note to a site that has no loop, on both sheets. Returns whether that made one.
-fn expect_shortest_loop(sound: Dig, wrong: Note, seed: u64) -> Bool {
-  // With no way back there's no loop, and with two, the contexts were the same already.
-  [way_back] =
-    steps(wrong).filter_map(((from, to)) => distance(sound.notes, to, from)) else return false
-  var dig = copy sound
-  dig.notes.insert(Int(seed) % (sound.notes.size + 1), wrong)
-  dig.fill_in_both_sheets(seed)
-  statement = statement_of(dig.notes, dig.notes.find(wrong) else panic("it was added"))
-  draft = build_draft(dig.records())
-  expect draft.loops is [only]
-    and only.statements.size == way_back + 1
-    and only.statements.any(step => step.notes == statement and step.is_suspect)
-  expect statement.all(note => draft.set_aside.has(note))
-  true
-}
-
 test "one wrong statement of any kind is a suspect, in the shortest loop that there is" {
   set_time_limit(120s)
   deposit_size = each(1, 3)
   relation = each(Relation.all)
   var circular = 0
   for seed in 0..600 {
-    sound = random_dig(u64(seed), 24, 0, deposit_size)
-    wrong = Note { subject: sound.contexts[0], relation, object: sound.contexts[1] }
-    if expect_shortest_loop(sound, wrong, u64(seed)) { circular += 1 }
+    trial = one_wrong_note(u64(seed), deposit_size, relation) else continue
+    var dig = copy trial.dig
+    dig.fill_in_both_sheets(u64(seed))
+    wrong = dig.notes.find(trial.dig.notes[trial.wrong]) else panic("it was added")
+    statement = statement_of(dig.notes, wrong)
+    draft = build_draft(dig.records())
+    expect draft.loops is [only]
+      and only.statements.size == trial.shortest
+      and only.statements.any(step => step.notes == statement and step.is_suspect)
+    expect statement.all(note => draft.set_aside.has(note))
+    circular += 1
   }
 
   expect circular > 50

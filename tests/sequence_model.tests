@@ -3,7 +3,7 @@ import /harris { build_sequence }
 import /src/records { Note, Relation }
 import ./agreement { expect_agreement }
 import ./digs { Dig, random_dig }
-import ./model { distance, steps }
+import ./trials { one_wrong_note }
 
 test "small sites agree with the model" {
   var answers = Map<Text, Int>()
@@ -73,35 +73,18 @@ test "any notes at all agree with the model" (written: List<(Few, Relation, Few)
   expect_agreement(Dig { contexts: [3, 1, 4, 0, 2], notes }.records())
 }
 
-// Adds a note of each kind in turn to a site that has no loop. Returns the kinds that made one.
-fn expect_shortest_loops(sound: Dig, position: Size) -> List<Relation> {
-  (subject, object) = (sound.contexts[0], sound.contexts[1])
-  wrong = position % (sound.notes.size + 1)
-  var circular = List<Relation>()
-  for relation in Relation.all {
-    note = Note { subject, relation, object }
-
-    // With no way back there's no loop, and with two, the contexts were the same already.
-    [way_back] =
-      steps(note).filter_map(((from, to)) => distance(sound.notes, to, from)) else continue
-    var dig = copy sound
-    dig.notes.insert(wrong, note)
-    expect build_sequence(dig.records()) fails :circular([only])
-      and only.notes.has(wrong)
-      and only.notes.size == way_back + 1
-    circular.push(relation)
-  }
-
-  circular
-}
-
 test "one wrong note of any kind is reported once, in the shortest loop that there is" {
   set_time_limit(120s)
   deposit_size = each(1, 3)
-  var circular = List<Relation>()
+  relation = each(Relation.all)
+  var circular = 0
   for seed in 0..600 {
-    circular.extend(expect_shortest_loops(random_dig(u64(seed), 24, 0, deposit_size), seed))
+    trial = one_wrong_note(u64(seed), deposit_size, relation) else continue
+    expect build_sequence(trial.dig.records()) fails :circular([only])
+      and only.notes.has(trial.wrong)
+      and only.notes.size == trial.shortest
+    circular += 1
   }
 
-  expect Relation.all.all(relation => circular.count(other => other == relation) > 50)
+  expect circular > 50
 }
