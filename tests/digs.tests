@@ -13,6 +13,18 @@ pub fn Dig.records(self) -> Records {
   Records { contexts: @contexts, notes: @notes, finds: @finds, structures: @structures }
 }
 
+// How many contexts or records to draw, in a test whose parameters are generated.
+pub type UpTo20 = Int where 0 <= it <= 20
+pub type UpTo40 = Int where 0 <= it <= 40
+
+// One of so few contexts that generated notes often meet.
+pub type Few = Int where 0 <= it < 5
+
+pub fn dig_of_few(written: [(Few, Relation, Few)]) -> Dig {
+  notes = written.map(((subject, relation, object)) => Note { subject, relation, object })
+  Dig { contexts: [3, 1, 4, 0, 2], notes }
+}
+
 fn pick<T: Copy + Owned>(edit rng: Rng, items: [T]) -> T { items[rng.below(items.size)] }
 
 // Some numbers could be mistaken for positions, and some for each other if they lost their top

@@ -3,7 +3,7 @@ import /harris { Draft, build_draft, build_sequence }
 import /src/records { Note, Records, Relation }
 import /src/statements { DraftLoop }
 import ./agreement { expect_agreement }
-import ./digs { Dig, random_dig, random_ring, random_trenches }
+import ./digs { Dig, Few, UpTo20, dig_of_few, random_dig, random_ring, random_trenches }
 import ./model { bad_records, has_loop, steps, tangles }
 import ./trials { one_wrong_note }
 
@@ -150,19 +150,14 @@ test "a draft names the same bad record as the model" {
   expect answers["bad record"] > 200
 }
 
-type UpTo20 = Int where 0 <= it <= 20
-
 test "a draft from any seed agrees with the model" (seed: u64, size: UpTo20, mistakes: UpTo20) {
   for deposit_size in [1, 4] {
     expect_draft(dig_on_both_sheets(seed, size + 1, mistakes, deposit_size).records())
   }
 }
 
-type Few = Int where 0 <= it < 5
-
 test "a draft of any notes at all agrees with the model" (written: List<(Few, Relation, Few)>) {
-  notes = written.map(((subject, relation, object)) => Note { subject, relation, object })
-  expect_draft(Dig { contexts: [3, 1, 4, 0, 2], notes }.records())
+  expect_draft(dig_of_few(written).records())
 }
 
 test "one wrong statement of any kind is a suspect, in the shortest loop that there is" {

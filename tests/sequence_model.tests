@@ -1,8 +1,8 @@
 // Tests `build_sequence` against the slow model, on sites that are drawn at random.
 import /harris { build_sequence }
-import /src/records { Note, Relation }
+import /src/records { Relation }
 import ./agreement { expect_agreement }
-import ./digs { Dig, random_dig }
+import ./digs { Few, UpTo40, dig_of_few, random_dig }
 import ./trials { one_wrong_note }
 
 test "small sites agree with the model" {
@@ -56,8 +56,6 @@ test "sites with bad records agree with the model" {
   expect kinds.all(kind => answers[kind] > 50)
 }
 
-type UpTo40 = Int where 0 <= it <= 40
-
 // The seeds above never change. With these, `stet test --for 5m` goes on finding new sites.
 test "a site from any seed agrees with the model" (seed: u64, size: UpTo40, mistakes: UpTo40) {
   for deposit_size in [1, 4] {
@@ -66,11 +64,8 @@ test "a site from any seed agrees with the model" (seed: u64, size: UpTo40, mist
   }
 }
 
-type Few = Int where 0 <= it < 5
-
 test "any notes at all agree with the model" (written: List<(Few, Relation, Few)>) {
-  notes = written.map(((subject, relation, object)) => Note { subject, relation, object })
-  expect_agreement(Dig { contexts: [3, 1, 4, 0, 2], notes }.records())
+  expect_agreement(dig_of_few(written).records())
 }
 
 test "one wrong note of any kind is reported once, in the shortest loop that there is" {

@@ -5,7 +5,7 @@ import /src/dating { Evidence, Limit }
 import /src/helpers { above, coin, deposit_with, expect_refusal, intrusive_coin, site, wall }
 import /src/records { BadRecord, Records }
 import ./agreement { expect_agreement }
-import ./digs { Dig, random_dig }
+import ./digs { Dig, UpTo40, random_dig }
 
 // The sequence of a site with no loop, which both calls have to give.
 fn sequence_of(records: Records) -> Sequence {
@@ -144,8 +144,6 @@ test "adding unstratified finds changes nothing but the positions of the others"
   kinds = ["sound", "conflicts", "loops", "unknown_context_in_find", "0 is listed"]
   expect kinds.all(kind => answers[kind] > 50)
 }
-
-type UpTo40 = Int where 0 <= it <= 40
 
 test "unstratified finds change no site from any seed" (seed: u64, size: UpTo40, added: UpTo40) {
   expect_no_change(seed, size + 1, added)
