@@ -195,7 +195,6 @@ export fn build_draft(records: Records) -> Draft fails BadRecord {
   kept = leave_out(records, set_aside)
   cleared = records.with_notes(kept.notes)
   prove can_be_ranked(cleared)
-  prove every other: Loop { not other.is_in(cleared.notes) } by { loops_defy_rankings(cleared) }
   sequence = build_sequence(cleared) catch _ { panic("the notes that are kept have no loop") }
   draft = Draft { sequence: sequence.with_notes_at(kept.positions), loops, set_aside }
   proof kept_notes_carry_over(draft, sequence, kept, records)

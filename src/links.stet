@@ -164,8 +164,9 @@ fn without_implied(links: [Link], deposit_count: Size) -> List<Link> {
       links[..at].has(other) and not is_implied(links, other.upper, other.lower)
     }
 
+    // The tracer keeps up with the links, so it only leaves a batch at a deposit's first one.
     invariant tracer.is_traced(links, deposit_count)
-    invariant at == 0 or tracer.covers(links[at - 1].upper)
+      and (at == 0 or tracer.covers(links[at - 1].upper))
 
     tracer.move_to(links, at, deposit_count)
     if not tracer.is_far_above(link.upper, link.lower) { kept.push(link) }
@@ -192,7 +193,6 @@ pub fn joined_pairs(links: [Link], asked_of: [List<Size>]) -> Set<Pair> {
 
   var joined = Set<Pair>(), tracer = Tracer {}
   for at, link in links {
-    invariant tracer.is_traced(links, asked_of.size)
     invariant every pair in joined { is_over(links, pair.0, pair.1) }
     invariant every other in links[..at] {
       every lower in asked_of[other.upper] {

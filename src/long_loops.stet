@@ -20,12 +20,8 @@ pub fn cuttable_notes(
 
   chains = Chains.of(links, deposit_count)
   var notes = List<Size>()
-  for done, placed in loops {
-    invariant are_cuttable(notes, loops[..done], chains.links)
-
-    found = placed.notes_at(cuttable_steps(placed.deposits, placed.depths, chains))
-    prove every note: Size { found.has(note) == placed.can_cut_at(note, chains.links) }
-    notes.extend(found)
+  for placed in loops {
+    notes.extend(placed.notes_at(cuttable_steps(placed.deposits, placed.depths, chains)))
   }
 
   notes

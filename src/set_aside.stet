@@ -109,9 +109,7 @@ fn doubted_notes(loops: [DraftLoop]) -> Set<Size> {
   claim every note: Size { result.has(note) == is_doubted(note, loops) }
 
   var notes = Set<Size>()
-  for at, found in loops {
-    invariant every note: Size { notes.has(note) == is_doubted(note, loops[..at]) }
-
+  for found in loops {
     has_suspect = found.statements.any(statement => statement.is_suspect)
     spec before = notes
     for done, statement in found.statements {

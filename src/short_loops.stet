@@ -19,9 +19,7 @@ pub fn cuttable_notes(loops: [PlacedLoop], links: [Link], deposit_count: Size) -
     invariant are_cuttable(notes, loops[..done], links)
 
     proof pairs_are_enough(placed.deposits, placed.depths, joined, links)
-    found = placed.notes_at(cuttable_steps(placed.deposits, placed.depths, joined))
-    prove every note: Size { found.has(note) == placed.can_cut_at(note, links) }
-    notes.extend(found)
+    notes.extend(placed.notes_at(cuttable_steps(placed.deposits, placed.depths, joined)))
   }
 
   notes
@@ -35,11 +33,7 @@ fn pairs_to_ask(loops: [PlacedLoop], deposit_count: Size) -> List<List<Size>> {
   claim every placed in loops { are_asked(placed.deposits, result) }
 
   var asked_of = List<List<Size>>.filled(deposit_count, [])
-  for placed in loops {
-    invariant asked_of.size == deposit_count and are_deposits(asked_of)
-
-    ask_about(placed.deposits, edit asked_of)
-  }
+  for placed in loops { ask_about(placed.deposits, edit asked_of) }
 
   asked_of
 }

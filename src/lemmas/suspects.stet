@@ -386,6 +386,5 @@ proof fn cuttable_notes_are_suspects(
     }
   } by {
     prove every other, placed in placed_loops { other == at or not placed.can_cut_at(note, links) }
-    prove cuttable.has(note) == placed_loops[at].can_cut_at(note, links)
   }
 }
