@@ -209,7 +209,7 @@ take at most eight times as long to find as the sound site takes to sequence. Ot
 with many separate mistakes takes at most twenty times as long, with wide layers above and beneath them
 and the records in three orders, and that a draft of 10,000 contexts with twenty slips takes under a
 second. One more checks that as many unstratified finds as contexts make a call at most eight times as
-slow. Those tests cover only certain shapes of site, and REVIEWS.md has others that are far slower.
+slow. Those tests cover only certain shapes of site, and Slow sites below has others that are far slower.
 
 ## Speed
 hosts/c/large.c times the library. These are for about three notes to a context.
@@ -232,6 +232,20 @@ A draft takes as long as finding the loops and sequencing the site a few times. 
 of more than 32 contexts also cost a few searches, among just the contexts that both lead to that loop
 and are led to from it. What only lies above or beneath a loop isn't searched.
 
+### Slow sites
+These sites are known to be slow in either call, and a call can't be canceled. Some runs have taken
+three times as long as this.
+
+- **One wild note can join many loops.** Take pits that lie between one topsoil and one base, each with
+  a loop of three notes. They're quick until "base above topsoil" is added. Then 10,000 contexts take
+  half a second, and 100,000 take about a minute.
+- **Two digs can use the same numbers.** If one is numbered from the top and the other from the bottom,
+  then 10,000 contexts with about 150,000 notes between the two take 10 to 30 s.
+- **Loops can meet at one floor.** With "floor above fill" for each pit that cuts that floor, 6,000 pits
+  take 2 s, and 12,000 take 8 s.
+- **A million sound contexts** with 4.5 million notes take about a minute, so the size limit is far
+  beyond what finishes in good time.
+
 ## Where things are
 | Path | What it has |
 |-|-|
@@ -241,4 +255,4 @@ and are led to from it. What only lies above or beneath a loop isn't searched.
 | tests/ | The slow models, the sites that are drawn for them, and cases that were worked out by hand |
 | hosts/c/ | The demo, what it prints, and the tests in C. test/hosts.sh builds and runs them |
 | test/readme.sh | Builds and runs the two examples on this page that call the library |
-| NOTES.md | Open questions, and the smaller rules |
+| NOTES.md | The rules that must always hold, and the smaller ones that this page leaves out |
