@@ -1,47 +1,91 @@
 # harris
-A library for C that turns an excavation's records into an ordered sequence of deposits, known as a
-Harris matrix. It merges contexts that are the same deposit, drops redundant links, carries dating
-limits through the sequence and reports contradictions. Your program draws the diagram.
+This is a library for C that turns an excavation's records into an ordered sequence, which is known as
+a Harris matrix. It works out what lies above what, carries the dates of finds through that order, and
+reports the records that contradict each other. Your program draws the diagram.
 
-## Using it
-Build the library, and then the demo, which prints one trench's sequence, a conflict, a loop and a
-draft:
+A **context** is one floor, pit or layer, with the number that the diggers gave it. A **note** says that
+one context lies above or cuts another, or that the two are the same. A **deposit** is one box of the
+diagram. It's a single context, or several that the notes say are the same, such as the two halves of
+a floor that a pit has cut through.
 
-```sh
-stet release harris.stet --lib c -o dist/c
-cc -O2 -Idist/c hosts/c/demo.c dist/c/harris_rt.c dist/c/harris_try.c dist/c/libharris.a -pthread -o dist/demo
-dist/demo
-```
-
-There are two calls, `build_sequence` and `build_draft`. This program builds in the same way:
+## An example
+Here 1001 lies above 1002, which is the same as 1003, and a coin of the year 98 was found in 1003. Save
+this program as example.c, in the folder that this page is in:
 
 ```c
 #include <inttypes.h>
 #include <stdio.h>
 #include "harris.h"
 
+static void print_sequence(const harris_Sequence *sequence) {
+  for (size_t i = 0; i < sequence->deposits.size; i++) {
+    const harris_Deposit *deposit = &sequence->deposits.data[i];
+    printf("Deposit %zu has", i);
+    for (size_t j = 0; j < deposit->contexts.size; j++) printf(" %" PRId64, deposit->contexts.data[j]);
+    if (deposit->not_before.is_some) printf(", and is not before %" PRId64, deposit->not_before.value.year);
+    printf("\n");
+  }
+
+  for (size_t i = 0; i < sequence->links.size; i++) {
+    const harris_Link *link = &sequence->links.data[i];
+    printf("Deposit %" PRId64 " is above deposit %" PRId64 "\n", link->upper, link->lower);
+  }
+
+  if (sequence->conflicts.size > 0) printf("Some dates conflict\n");
+}
+
 int main(void) {
-  int64_t contexts[] = {1001, 1002};
-  harris_Note notes[] = {{.subject = 1001, .relation = harris_Relation_above, .object = 1002}};
-  harris_Find finds[] = {{.context = 1002, .earliest = 98}};
-  harris_Records records = {.contexts = {contexts, 2}, .notes = {notes, 1}, .finds = {finds, 1}};
+  int64_t contexts[] = {1001, 1002, 1003};
+  harris_Note notes[] = {
+    {.subject = 1001, .relation = harris_Relation_above, .object = 1002},
+    {.subject = 1002, .relation = harris_Relation_same_as, .object = 1003},
+  };
+  harris_Find finds[] = {{.context = 1003, .earliest = 98}};
+  harris_Records records = {.contexts = {contexts, 3}, .notes = {notes, 2}, .finds = {finds, 1}};
 
   harris_Heap heap = {0};
   harris_SequenceOrProblem result;
-  bool returned = harris_try_build_sequence(&heap, &records, &result) == harris_RETURNED;
-  if (!returned) printf("The call stopped: %s\n", harris_stopped());
-  bool is_sound = returned && result.kind == harris_SequenceOrProblem_ok && result.ok.conflicts.size == 0;
-
-  // This prints "1001 is not before 98".
-  if (is_sound && result.ok.deposits.data[0].not_before.is_some) {
-    const harris_Deposit *top = &result.ok.deposits.data[0];
-    printf("%" PRId64 " is not before %" PRId64 "\n", top->contexts.data[0], top->not_before.value.year);
+  bool is_sound = false;
+  if (harris_try_build_sequence(&heap, &records, &result) != harris_RETURNED) {
+    printf("The call stopped: %s\n", harris_stopped());
+  } else if (result.kind == harris_SequenceOrProblem_ok) {
+    print_sequence(&result.ok);
+    is_sound = result.ok.conflicts.size == 0;
+  } else if (result.failed.kind == harris_Problem_circular) {
+    printf("The notes have a loop\n");  // result.failed.circular has its notes.
+  } else {
+    printf("A record is bad\n");  // result.failed.bad_record says which.
   }
 
   harris_free_heap(&heap);  // This frees the whole result.
   return !is_sound;
 }
 ```
+
+Build the library and the program, and run it. You need `stet` and a C compiler. The first command also
+checks the library's proofs, so it takes a minute or two the first time.
+
+```sh
+stet release harris.stet --lib c -o dist/c
+cc -O2 -Idist/c example.c dist/c/harris_rt.c dist/c/harris_try.c dist/c/libharris.a -pthread -o dist/example
+dist/example
+```
+
+The program prints this. The coin dates 1001 too, since a layer can't be older than what it seals.
+
+```text
+Deposit 0 has 1001, and is not before 98
+Deposit 1 has 1002 1003, and is not before 98
+Deposit 0 is above deposit 1
+```
+
+hosts/c/demo.c is a longer program that builds in the same way. It prints one trench's sequence, a
+conflict, a loop and a draft.
+
+## Calling it
+The main call is `build_sequence`, which the example makes. It gives no sequence if the notes have a
+**loop**, which is a chain of them that puts a context above itself. The other call, `build_draft`, gives
+one even then. Either puts its answer in the heap that you pass, and freeing the heap frees the answer.
 
 **A freed heap must be zeroed before it's used again,** by `heap = (harris_Heap){0};`. Otherwise the
 next call stops at once with `harris_HEAP_LOST`, and `harris_stopped()` gives no reason for it. A heap
@@ -133,9 +177,18 @@ The draft has one loop, through 1, 2 and 5. There's another way from 1 down to 5
 the statement of notes 5 and 6. Those are set aside, and the other five give the sequence.
 
 **A draft may keep a wrong note,** if that note closes no loop, or if there are more mistakes than
-loops. Its links and dates may then rest on that note.
+loops. Its links and dates may then rest on that note. Say that 1 is above 2, which is above 3 and 4, and
+that "3 above 1" and "4 above 1" were both written by mistake. The only suspect is the right note,
+"1 above 2", so the draft draws 1 at the bottom.
 
-## What's proved
+**A draft may also lack a date or a conflict,** if that needs a note that's set aside.
+
+## What's proved, and what's only tested
+Stet proves that the rules under Proved hold for every site. Speed, the C interface and a few of an
+answer's details are only tested. To check it all, run `stet prove --thorough` and then
+`stet test --thorough --scripts`.
+
+### Proved
 **Every call ends with an answer,** and never stops on a bug. That's for any site of up to a billion
 contexts and 500 million notes. The answer is a bad record exactly when there is one, and the record
 that it names exists and has that fault. Otherwise `build_draft` gives a draft, and `build_sequence`
@@ -188,31 +241,36 @@ different levels without some remaining note leading upward.
 **Where the proofs stop.** They're about the library's own code, and take the claims of Stet's
 standard and graph libraries as given. A call still stops, with no answer, if it runs out of memory.
 
-**Checked on every call:** that the site is within the size limit in NOTES.md, and that C has passed
-values that exist, such as one of the five relations. If not, the call stops. Pointers aren't checked,
-and nor is whether an array is as long as you say, so a mistake there can crash your program.
+### Checked on every call
+A call checks that the site is within the size limit in NOTES.md, and that C has passed values that
+exist, such as one of the five relations. If not, it stops. Pointers aren't checked, and nor is whether
+an array is as long as you say, so a mistake there can crash your program.
 
-**Only tested,** by examples or against a slow model on over ten thousand generated sites. Those
+### Only tested
+These rules are tested by examples, or against a slow model on over ten thousand generated sites. Those
 have up to 155 contexts with any numbers, up to 100 wrong notes, and bad records of every kind.
-- that when one wrong note is the only mistake, or in a draft one wrong statement, its loop is the
-  shortest there is
-- that each deposit is on the highest level it can be, the order of the deposits within a level, and
-  the order of the contexts within a deposit
-- that adding unstratified finds changes nothing at all in either call's answer but the positions of
-  the finds after them
-- that the bad record that's named is the first
-- that a conflict has no needless or repeated note
-- the C interface, the demo, and the two examples above that call the library
+- When one wrong note is the only mistake, or in a draft one wrong statement, just one loop is reported,
+  and it's the shortest there is.
+- Each deposit is on the highest level that it can be. The deposits within a level, and the contexts
+  within a deposit, are in the order that they were listed.
+- Adding unstratified finds changes nothing at all in either call's answer but the positions of the
+  finds after them.
+- The bad record that's named is the first.
+- A conflict has no needless or repeated note.
+
+The C interface, the demo and the two examples above that call the library are only tested too.
 
 No limit on time is proved. A test checks that mistakes around a wide layer, and many separate ones,
 take at most eight times as long to find as the sound site takes to sequence. Others check that a draft
 with many separate mistakes takes at most twenty times as long, with wide layers above and beneath them
-and the records in three orders, and that a draft of 10,000 contexts with twenty slips takes under a
-second. One more checks that as many unstratified finds as contexts make a call at most eight times as
-slow. Those tests cover only certain shapes of site, and Slow sites below has others that are far slower.
+and the records in three orders, and that a draft of 10,000 contexts with twenty slips, or wrong notes,
+takes under a second. One more checks that as many unstratified finds as contexts make a call at most
+eight times as slow. Those tests cover only certain shapes of site, and Slow sites below has others that
+are far slower.
 
 ## Speed
-hosts/c/large.c times the library. These are for about three notes to a context.
+hosts/c/large.c times the library. These times are for about three notes to a context. A wild note is one
+that names a context far from the right one.
 
 | The records | 10,000 contexts | 100,000 contexts |
 |-|-:|-:|
@@ -252,7 +310,7 @@ three times as long as this.
 | harris.stet | The two calls and their results |
 | src/ | A module for each stage, with its tests |
 | src/lemmas/, proofs/ | The longer proofs, and those that Stet has saved |
-| tests/ | The slow models, the sites that are drawn for them, and cases that were worked out by hand |
+| tests/ | The slow model, the sites that are drawn at random, the tests that use them, and cases that were worked out by hand |
 | hosts/c/ | The demo, what it prints, and the tests in C. test/hosts.sh builds and runs them |
 | test/readme.sh | Builds and runs the two examples on this page that call the library |
 | NOTES.md | The rules that must always hold, and the smaller ones that this page leaves out |
