@@ -184,9 +184,9 @@ that "3 above 1" and "4 above 1" were both written by mistake. The only suspect 
 **A draft may also lack a date or a conflict,** if that needs a note that's set aside.
 
 ## What's proved, and what's only tested
-Stet proves that the rules under Proved hold for every site. Speed, the C interface and a few of an
-answer's details are only tested. To check it all, run `stet prove --thorough` and then
-`stet test --thorough --scripts`.
+Stet proves that the rules under Proved hold for every site within the size limit. Speed, the C
+interface and a few of an answer's details are only tested. To check it all, run `stet prove --thorough`
+and then `stet test --thorough --scripts`.
 
 ### Proved
 **Every call ends with an answer,** and never stops on a bug. That's for any site of up to a billion
@@ -291,8 +291,8 @@ of more than 32 contexts also cost a few searches, among just the contexts that 
 and are led to from it. What only lies above or beneath a loop isn't searched.
 
 ### Slow sites
-These sites are known to be slow in either call, and a call can't be canceled. Some runs have taken
-three times as long as this.
+These sites are known to be slow in either call, and a call can't be canceled. Earlier runs took over
+three times as long as this, so expect the times to vary.
 
 - **One wild note can join many loops.** Take pits that lie between one topsoil and one base, each with
   a loop of three notes. They're quick until "base above topsoil" is added. Then 10,000 contexts take
